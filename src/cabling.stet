@@ -1,0 +1,40 @@
+// What an ordered connection and a found jumper both have: a label and two ends.
+import unicode
+
+// A port's full name, such as PP-A:12, spelled as in the room's list of panels.
+pub type Port = Text
+
+// The two ports of a jumper. They're sorted, so it doesn't matter which end was read first.
+pub type Ends { pub readonly a: Port, pub readonly b: Port }
+
+// Returns none if the two are the same port.
+pub fn Ends.between(one: Str, other: Str) -> Ends? {
+  claim (result is none) == (one == other)
+  claim if result is some(ends) { ends.has(one) and ends.has(other) }
+
+  if one == other { return none }
+  if one < other { Ends { a: one, b: other } } else { Ends { a: other, b: one } }
+}
+
+pub fn Ends.has(self, port: Str) -> Bool { @a == port or @b == port }
+
+Ends is Shown {
+  fn text(self) -> Text { "{@a} {@b}" }
+}
+
+// `text` is for showing, and labels are compared by `key`.
+pub type Label { pub readonly text: Text, pub readonly key: Text }
+
+// What's written for a jumper that has no label.
+pub const no_label = "-"
+
+// Returns none if the text is blank, or says that there's no label.
+pub fn Label.read(written: Str) -> Label? {
+  text = unicode.words(written).join(" ")
+  if text.is_empty() or text == no_label { return none }
+  Label { text, key: unicode.name_key(text) }
+}
+
+expect Ends.between("B:1", "A:1") == Ends.between("A:1", "B:1")
+expect Label.read(" Xc  7 ") == Label { text: "Xc 7", key: "xc 7" }
+expect Label.read(" - ") is none and Label.read("") is none

@@ -1,0 +1,30 @@
+// The room's panels and their ports.
+import unicode
+import ./cabling { Port }
+import ./sheet { BadLine }
+
+// Ports are found by the `unicode.name_key` of their full names.
+pub type Room { ports: Map<Text, Port> }
+
+// Reads a CSV file that has a row for each port.
+pub fn Room.read(text: Str) -> Room {
+  var ports = Map<Text, Port>()
+  sheet.each_row(text, ["panel", "port"], (line, cells) => {
+    name = full_name(cells[0], cells[1])
+    key = unicode.name_key(name)
+    if ports.has(key) { fail BadLine { line, problem: "{name} is listed twice" } }
+    ports[key] = name
+  })
+
+  Room { ports }
+}
+
+// A full name is typed as one word, so an underscore stands for any space in it.
+pub fn full_name(panel: Str, port: Str) -> Text { "{one_word(panel)}:{one_word(port)}" }
+
+fn one_word(name: Str) -> Text { unicode.words(name).join("_") }
+
+pub fn Room.port_count(self) -> Size { @ports.size }
+
+// Returns the port that has this full name, in either case.
+pub fn Room.find(self, name: Str) -> Port? { @ports.get(unicode.name_key(name)) }

@@ -1,0 +1,24 @@
+test "a port is found in either case, and keeps the room's spelling" {
+  room = Room.read("panel,port\nPP-A,1\n Rack 2 , Gi1/0/1\n")
+  expect room.find("pp-a:1") == "PP-A:1"
+  expect room.find("RACK_2:gi1/0/1") == "Rack_2:Gi1/0/1"
+  expect room.find("PP-A:2") is none
+}
+
+test "a spreadsheet's export is read" {
+  room = Room.read("\u{feff}Port ,Type,PANEL\r\n1,LC,A\r\n,,\r\n\r\n2,,A\r\n")
+  expect room.port_count() == 2 and room.find("A:2") == "A:2"
+}
+
+fn problem_with(text: Str) -> Text {
+  _ = Room.read(text) catch e { return "{e.line}: {e.problem}" }
+  "none"
+}
+
+test "a mistake is reported with its line" {
+  expect problem_with("") == "1: there's no column called panel"
+  expect problem_with("panel,ports\nA,24\n") == "1: there's no column called port"
+  expect problem_with("panel,port\nA,1\nA, \n") == "3: port is blank"
+  expect problem_with("panel,port\nA,1\n\na,1\n") == "4: a:1 is listed twice"
+  expect Room.read("panel,port\nA,1\nA\n") fails BadLine { line: 3, .. }
+}
