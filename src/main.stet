@@ -2,15 +2,18 @@
 import cli
 import io
 import system
+import ./inventory { Inventory }
 import ./room { Room }
 import ./sheet { BadLine }
 
 // Audits the jumpers in a cage against its patch inventory.
 data Options {
   panels: cli.File,  // a CSV file with the columns panel and port
+  // a CSV file with the columns order, label, a_panel, a_port, b_panel and b_port
+  inventory: cli.File,
 }
 
-Options is cli.Cli { panels as "PANELS" }
+Options is cli.Cli { panels as "PANELS", inventory as "INVENTORY" }
 
 type BadFile { message: Text }
 
@@ -22,7 +25,8 @@ fn load<T: Owned>(path: Path, parse: fn(Str) -> T fails BadLine) -> T {
 
 fn run(options: Options) -> u8 {
   room = load(options.panels.path(), text => Room.read(text))
-  Console.print("{room.port_count().with_noun("port", "ports")}.")
+  ordered = load(options.inventory.path(), text => Inventory.read(text, room))
+  Console.print("{room.port_count()} ports, {ordered.records.size()} ordered.")
   0
 }
 

@@ -1,6 +1,6 @@
 // The room's panels and their ports.
 import unicode
-import ./cabling { Port }
+import ./cabling { Ends, Port }
 import ./sheet { BadLine }
 
 // Ports are found by the `unicode.name_key` of their full names.
@@ -28,3 +28,19 @@ pub fn Room.port_count(self) -> Size { @ports.size }
 
 // Returns the port that has this full name, in either case.
 pub fn Room.find(self, name: Str) -> Port? { @ports.get(unicode.name_key(name)) }
+
+pub type BadEnds = unknown_port(Text) | same_port(Port)
+
+pub fn BadEnds.message(self) -> Text {
+  match self {
+    :unknown_port(name) => "the room has no port {name}"
+    :same_port(port) => "both ends are {port}"
+  }
+}
+
+// Returns the ends that have these full names.
+pub fn Room.ends(self, one: Str, other: Str) -> Ends {
+  first = @find(one) else fail BadEnds.unknown_port(one)
+  second = @find(other) else fail BadEnds.unknown_port(other)
+  Ends.between(first, second) else fail BadEnds.same_port(first)
+}

@@ -1,0 +1,11 @@
+// A small cage for the tests.
+import ./inventory { Inventory }
+import ./room { Room }
+
+pub const panels_csv = "panel,port\nA,1\nA,2\nA,3\nA,4\nB,1\nB,2\nB,3\nB,4\n"
+pub const inventory_header = "order,label,a_panel,a_port,b_panel,b_port\n"
+pub const inventory_csv: Text = inventory_header + "WO-1,X1,A,1,B,1\nWO-2,X2,A,2,B,2\n"
+
+pub fn sample_room() -> Room { Room.read(panels_csv) }
+
+pub fn sample_inventory() -> Inventory { Inventory.read(inventory_csv, sample_room()) }
