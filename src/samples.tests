@@ -1,6 +1,8 @@
 // A small cage for the tests.
+import ./cabling { Label }
 import ./inventory { Inventory }
 import ./room { Room }
+import ./walk { Walk }
 
 pub const panels_csv = "panel,port\nA,1\nA,2\nA,3\nA,4\nB,1\nB,2\nB,3\nB,4\n"
 pub const inventory_header = "order,label,a_panel,a_port,b_panel,b_port\n"
@@ -9,3 +11,15 @@ pub const inventory_csv: Text = inventory_header + "WO-1,X1,A,1,B,1\nWO-2,X2,A,2
 pub fn sample_room() -> Room { Room.read(panels_csv) }
 
 pub fn sample_inventory() -> Inventory { Inventory.read(inventory_csv, sample_room()) }
+
+// Returns a walk with these jumpers, each written as "LABEL PORT PORT".
+pub fn walk_of(lines: [Str]) -> Walk {
+  room = sample_room()
+  var found = Walk.new()
+  for line in lines {
+    words = line.words().list()
+    _ = found.add(Label.read(words[0]), room.ends(words[1], words[2]))
+  }
+
+  found
+}

@@ -1,0 +1,166 @@
+// Decides which record each jumper is, and so what class it has.
+import idmap { Id, Pairs }
+import ./inventory { Inventory, Record }
+import ./walk { Jumper, Walk }
+
+pub type Links = Pairs<Jumper, Record>
+pub type Class = matched | mislabeled | moved | unordered
+
+spec fn shares_label(jumper: Jumper, record: Record) -> Bool {
+  jumper.label is some(label) and label.key == record.label.key
+}
+
+spec fn is_exact(jumper: Jumper, record: Record) -> Bool {
+  jumper.ends == record.ends and shares_label(jumper, record)
+}
+
+spec fn fits(jumper: Jumper, record: Record) -> Bool {
+  jumper.ends == record.ends or shares_label(jumper, record)
+}
+
+// The reasons to think that a jumper is a record's, strongest first.
+type Evidence = label_and_ends | ends | label
+
+fn candidate(inventory: Inventory, jumper: Jumper, evidence: Evidence) -> Id<Record>? {
+  match evidence {
+    :label_and_ends => {
+      record = try inventory.with_ends(jumper.ends)
+      if inventory.with_label(try jumper.label) == record { record } else { none }
+    }
+    :ends => inventory.with_ends(jumper.ends)
+    :label => inventory.with_label(try jumper.label)
+  }
+}
+
+spec fn keeps(before: Links, after: Links) -> Bool {
+  every id: Id<Jumper> {
+    before.right_of(id) is none or after.right_of(id) == before.right_of(id)
+  }
+}
+
+// Each new link is one that the evidence points to.
+spec fn adds_only(
+  before: Links,
+  after: Links,
+  inventory: Inventory,
+  walk: Walk,
+  evidence: Evidence,
+) -> Bool {
+  every id: Id<Jumper> {
+    after.right_of(id) == before.right_of(id)
+      or (walk.jumpers.has(id)
+        and after.right_of(id) == candidate(inventory, walk.jumpers.at(id), evidence))
+  }
+}
+
+// The jumper has a record, or the one that the evidence points to is taken.
+spec fn is_settled(
+  links: Links,
+  inventory: Inventory,
+  walk: Walk,
+  evidence: Evidence,
+  id: Id<Jumper>,
+) -> Bool {
+  if walk.jumpers.has(id) and candidate(inventory, walk.jumpers.at(id), evidence) is some(record) {
+    links.right_of(id) is not none or links.left_of(record) is not none
+  } else {
+    true
+  }
+}
+
+// Gives each jumper that has no record the one that this evidence points to, unless it's taken.
+fn link_by(edit links: Links, inventory: Inventory, walk: Walk, evidence: Evidence) {
+  proved require links.joins(walk.jumpers, inventory.records)
+  claim links.joins(walk.jumpers, inventory.records)
+  claim keeps(old links, links)
+  claim adds_only(old links, links, inventory, walk, evidence)
+  claim every id: Id<Jumper> { is_settled(links, inventory, walk, evidence, id) }
+
+  ids = walk.in_order()
+  for at, id in ids {
+    invariant links.joins(walk.jumpers, inventory.records)
+    invariant keeps(old links, links)
+    invariant adds_only(old links, links, inventory, walk, evidence)
+    invariant every done in ids[..at] { is_settled(links, inventory, walk, evidence, done) }
+
+    if links.right_of(id) is not none { continue }
+    record = candidate(inventory, walk.jumpers.at(id), evidence) else continue
+    if links.left_of(record) is none { links.put(id, record) }
+  }
+}
+
+// The whole walk is matched afresh each time, since a later jumper may have a better claim to a
+// record than an earlier one.
+pub fn link(inventory: Inventory, walk: Walk) -> Links {
+  claim result.joins(walk.jumpers, inventory.records)
+
+  // Each record is matched to at most one jumper.
+  claim every one: Id<Jumper> {
+    every other: Id<Jumper> {
+      if one != other and result.right_of(one) is some(record) { result.right_of(other) != record }
+    }
+  }
+
+  // A jumper's record has its label or its ends.
+  claim every id: Id<Jumper> {
+    if result.right_of(id) is some(record) {
+      fits(walk.jumpers.at(id), inventory.records.at(record))
+    }
+  }
+
+  // A connection that was found as it was ordered is matched to a jumper that's just as ordered.
+  claim every id: Id<Jumper> {
+    every record: Id<Record> {
+      if walk.jumpers.has(id)
+          and inventory.records.has(record)
+          and is_exact(walk.jumpers.at(id), inventory.records.at(record)) {
+        result.left_of(record) is some(holder)
+          and is_exact(walk.jumpers.at(holder), inventory.records.at(record))
+      }
+    }
+  }
+
+  // No unordered jumper has the label or the ends of a missing record.
+  claim every id: Id<Jumper> {
+    every record: Id<Record> {
+      if walk.jumpers.has(id)
+          and inventory.records.has(record)
+          and fits(walk.jumpers.at(id), inventory.records.at(record)) {
+        result.right_of(id) is not none or result.left_of(record) is not none
+      }
+    }
+  }
+
+  var links: Links = Pairs.new()
+  link_by(edit links, inventory, walk, :label_and_ends)
+  link_by(edit links, inventory, walk, :ends)
+  link_by(edit links, inventory, walk, :label)
+  links
+}
+
+pub fn class_of(inventory: Inventory, walk: Walk, links: Links, id: Id<Jumper>) -> Class {
+  claim (result == :unordered) == (links.right_of(id) is none)
+  claim if links.right_of(id) is some(linked) {
+    found = walk.jumpers.at(id)
+    ordered = inventory.records.at(linked)
+    (result == :matched) == is_exact(found, ordered)
+      and (result == :mislabeled)
+        == (found.ends == ordered.ends and not shares_label(found, ordered))
+      and (result == :moved) == (found.ends != ordered.ends)
+  }
+
+  record = inventory.records.at(links.right_of(id) else return :unordered)
+  jumper = walk.jumpers.at(id)
+  if jumper.ends != record.ends { return :moved }
+  if jumper.label is some(label) and label.key == record.label.key { :matched } else { :mislabeled }
+}
+
+// Returns the records that no jumper was matched to.
+pub fn missing(inventory: Inventory, links: Links) -> List<Id<Record>> {
+  claim every id: Id<Record> {
+    result.has(id)
+      == (inventory.records.has(id) and every jumper: Id<Jumper> { links.right_of(jumper) != id })
+  }
+
+  inventory.records.ids().filter(id => links.left_of(id) is none)
+}

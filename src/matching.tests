@@ -1,0 +1,42 @@
+import ./samples { sample_inventory, walk_of }
+
+// Lists each jumper's class and order, and then the missing orders.
+fn outcome(lines: [Str]) -> Text {
+  inventory = sample_inventory()
+  found = walk_of(lines)
+  links = link(inventory, found)
+  classes = found.in_order().map(id => {
+    class = class_of(inventory, found, links, id)
+    if links.right_of(id) is some(record) {
+      "{class.name} {inventory.records.at(record).order}"
+    } else {
+      "{class.name}"
+    }
+  })
+
+  (classes + missing(inventory, links).map(id => "no {inventory.records.at(id).order}")).join(", ")
+}
+
+test "each class" {
+  expect outcome([]) == "no WO-1, no WO-2"
+  expect outcome(["x1 B:1 A:1"]) == "matched WO-1, no WO-2"
+  expect outcome(["Z A:1 B:1", "- A:2 B:2"]) == "mislabeled WO-1, mislabeled WO-2"
+  expect outcome(["X1 A:1 B:3", "X2 A:4 B:4"]) == "moved WO-1, moved WO-2"
+  expect outcome(["Z A:1 B:3", "- A:4 B:4"]) == "unordered, unordered, no WO-1, no WO-2"
+}
+
+test "the better claim wins a record, whichever was typed first" {
+  expect outcome(["X1 A:3 B:3", "X1 A:1 B:1"]) == "unordered, matched WO-1, no WO-2"
+  expect outcome(["Z A:1 B:1", "X1 A:1 B:1"]) == "unordered, matched WO-1, no WO-2"
+  expect outcome(["X1 A:3 B:3", "Z A:1 B:1"]) == "unordered, mislabeled WO-1, no WO-2"
+}
+
+test "a tie goes to the first" {
+  expect outcome(["X1 A:3 B:3", "X1 A:4 B:4"]) == "moved WO-1, unordered, no WO-2"
+  expect outcome(["X1 A:1 B:1", "X1 A:1 B:1"]) == "matched WO-1, unordered, no WO-2"
+}
+
+test "ends count for more than a label" {
+  expect outcome(["X2 A:1 B:1", "X1 A:2 B:2"]) == "mislabeled WO-1, mislabeled WO-2"
+  expect outcome(["X2 A:1 B:1", "X1 A:1 B:1"]) == "moved WO-2, matched WO-1"
+}

@@ -1,0 +1,27 @@
+// The jumpers that the technician has found so far.
+import idmap { Id, IdMap }
+import ./cabling { Ends, Label }
+
+// `number` is what the technician knows it by.
+pub data Jumper { number: Int, label: Label?, ends: Ends }
+
+// Jumper number n has the id `typed[n - 1]`.
+pub type Walk { pub readonly jumpers: IdMap<Jumper> = IdMap.new(), typed: List<Id<Jumper>> = [] }
+  claim every id: Id<Jumper> {
+    if @jumpers.has(id) { @typed.has(id) }
+  }
+
+pub fn Walk.new() -> Walk { Walk {} }
+
+// Returns the jumpers' ids, in the order that they were typed.
+pub fn Walk.in_order(self) -> List<Id<Jumper>> {
+  claim every id: Id<Jumper> { result.has(id) == @jumpers.has(id) }
+
+  @typed.filter(id => @jumpers.has(id))
+}
+
+pub fn Walk.add(edit self, take label: Label?, take ends: Ends) -> Id<Jumper> {
+  id = @jumpers.add(Jumper { number: @typed.size + 1, label, ends })
+  @typed.push(id)
+  id
+}
