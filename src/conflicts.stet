@@ -1,0 +1,63 @@
+// Finds the ports that more than one jumper claims.
+import idmap { Id }
+import ./cabling { Port }
+import ./walk { Jumper, Walk }
+
+// For each port, the jumpers that have an end there, in the order that they were typed.
+pub type Claimants = Map<Port, List<Id<Jumper>>>
+
+spec fn lists(claimants: Claimants, port: Port, id: Id<Jumper>) -> Bool {
+  claimants.get(port) is some(ids) and ids.has(id)
+}
+
+spec fn is_at(walk: Walk, id: Id<Jumper>, port: Port) -> Bool {
+  walk.jumpers.has(id) and walk.jumpers.at(id).ends.has(port)
+}
+
+fn add_claimant(edit claimants: Claimants, port: Port, id: Id<Jumper>) {
+  claim every other_port: Port {
+    every other: Id<Jumper> {
+      lists(claimants, other_port, other)
+        == (lists(old claimants, other_port, other) or (other_port == port and other == id))
+    }
+  }
+
+  claimants.get_or_insert(port, []).push(id)
+}
+
+pub fn conflicts_in(walk: Walk) -> Claimants {
+  // A port that two jumpers claim is reported, with both of them.
+  claim every port: Port {
+    every one: Id<Jumper> {
+      every other: Id<Jumper> {
+        if one != other and is_at(walk, one, port) and is_at(walk, other, port) {
+          lists(result, port, one) and lists(result, port, other)
+        }
+      }
+    }
+  }
+
+  // No jumper is blamed for a port that it isn't in.
+  claim every port: Port {
+    every id: Id<Jumper> {
+      if lists(result, port, id) { is_at(walk, id, port) }
+    }
+  }
+
+  var claimants: Claimants = Map()
+  ids = walk.in_order()
+  for at, id in ids {
+    invariant every port: Port {
+      every other: Id<Jumper> {
+        lists(claimants, port, other) == (ids[..at].has(other) and is_at(walk, other, port))
+      }
+    }
+
+    ends = walk.jumpers.at(id).ends
+    add_claimant(edit claimants, ends.a, id)
+    add_claimant(edit claimants, ends.b, id)
+  }
+
+  claimants.retain((_, jumpers) => jumpers.size > 1)
+  claimants
+}
