@@ -26,7 +26,7 @@ Ends is Shown {
 pub type Label { pub readonly text: Text, pub readonly key: Text }
 
 // What's written for a jumper that has no label.
-pub const no_label = "-"
+const no_label = "-"
 
 // Returns none if the text is blank, or says that there's no label.
 pub fn Label.read(written: Str) -> Label? {
@@ -34,6 +34,8 @@ pub fn Label.read(written: Str) -> Label? {
   if text.is_empty() or text == no_label { return none }
   Label { text, key: unicode.name_key(text) }
 }
+
+pub fn label_text(label: Label?) -> Text { label?.text else no_label }
 
 expect Ends.between("B:1", "A:1") == Ends.between("A:1", "B:1")
 expect Label.read(" Xc  7 ") == Label { text: "Xc 7", key: "xc 7" }

@@ -2,9 +2,12 @@
 import cli
 import io
 import system
+import ./audit { Audit }
 import ./inventory { Inventory }
 import ./room { Room }
+import ./session { Session }
 import ./sheet { BadLine }
+import ./walk { Walk }
 
 // Audits the jumpers in a cage against its patch inventory.
 data Options {
@@ -26,8 +29,11 @@ fn load<T: Owned>(path: Path, parse: fn(Str) -> T fails BadLine) -> T {
 fn run(options: Options) -> u8 {
   room = load(options.panels.path(), text => Room.read(text))
   ordered = load(options.inventory.path(), text => Inventory.read(text, room))
-  Console.print("{room.port_count()} ports, {ordered.records.size()} ordered.")
-  0
+  var conversation = Session.new(room, Audit.new(ordered, Walk.new()))
+  match conversation.run() {
+    :done => 0
+    :paused => 3
+  }
 }
 
 fn main() -> u8 {

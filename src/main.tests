@@ -18,11 +18,55 @@ fn failure(message: Str) -> CommandResult {
 
 test "a file that can't be used is named" with scenarios {
   with_tool(() => {
-    expect run_command(arguments) == CommandResult { stdout: "8 ports, 2 ordered.\n" }
     expect run_command("x inventory.csv") == failure("\"x\": no such file or folder")
     write_file("inventory.csv", inventory_csv + "WO-3,X3,A,3,C,3\n")
     expect run_command(arguments) == failure("inventory.csv, line 4: the room has no port C:3")
     write_file("panels.csv", "panel,port\nA,\n")
     expect run_command(arguments) == failure("panels.csv, line 2: port is blank")
+  })
+}
+
+const greeting =
+  "2 ordered connections. Type each jumper as LABEL PANEL:PORT PANEL:PORT, or type help.\n"
+
+// Types the lines, and returns what's printed after the greeting.
+fn answers(lines: [Str], exit_code: Int = 0) -> Text {
+  result = run_command(arguments, input: lines.join("\n"))
+  expect result.exit_code == exit_code and result.stderr == ""
+  expect result.stdout.starts_with(greeting)
+  result.stdout.trim_prefix(greeting).trim_end()
+}
+
+test "each jumper is answered, and the end lists what nobody found" with scenarios {
+  with_tool(() => {
+    expect answers(["X1 A:3 B:3", "", "- B:1 A:1", "Z A:1 B:4", "done", "X2 A:2 B:2"]) == """
+      #1 moved: X1 A:3 B:3 (order WO-1 has the ends A:1 B:1)
+      #2 mislabeled: - A:1 B:1 (order WO-1 has the label X1)
+        now #1 unordered: X1 A:3 B:3
+      #3 unordered: Z A:1 B:4
+        CONFLICT: A:1 is claimed by #2, #3
+      missing: X2 A:2 B:2 (order WO-2)
+      CONFLICT: A:1 is claimed by #2, #3
+      0 matched, 1 mislabeled, 0 moved, 2 unordered; 1 missing; 1 port in conflict.
+      """
+  })
+}
+
+test "the technician can look back, and a mistake doesn't stop the walk" with scenarios {
+  with_tool(() => {
+    expect answers(["X1 A:1 B:9", "X1 A:1 B:1", "list", "missing"], exit_code: 3) == """
+      Refused: the room has no port B:9.
+      #1 matched: X1 A:1 B:1 (order WO-1)
+      #1 matched: X1 A:1 B:1 (order WO-1)
+      1 matched, 0 mislabeled, 0 moved, 0 unordered; 1 missing; 0 ports in conflict.
+      missing: X2 A:2 B:2 (order WO-2)
+      1 matched, 0 mislabeled, 0 moved, 0 unordered; 1 missing; 0 ports in conflict.
+      """
+  })
+}
+
+test "a label can't control the terminal" with scenarios {
+  with_tool(() => {
+    expect not answers(["\u{1b}[2J A:1 B:1", "done"]).contains("\u{1b}")
   })
 }

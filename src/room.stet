@@ -24,8 +24,6 @@ pub fn full_name(panel: Str, port: Str) -> Text { "{one_word(panel)}:{one_word(p
 
 fn one_word(name: Str) -> Text { unicode.words(name).join("_") }
 
-pub fn Room.port_count(self) -> Size { @ports.size }
-
 // Returns the port that has this full name, in either case.
 pub fn Room.find(self, name: Str) -> Port? { @ports.get(unicode.name_key(name)) }
 

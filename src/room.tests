@@ -7,7 +7,7 @@ test "a port is found in either case, and keeps the room's spelling" {
 
 test "a spreadsheet's export is read" {
   room = Room.read("\u{feff}Port ,Type,PANEL\r\n1,LC,A\r\n,,\r\n\r\n2,,A\r\n")
-  expect room.port_count() == 2 and room.find("A:2") == "A:2"
+  expect room.ports.size == 2 and room.find("A:2") == "A:2"
 }
 
 fn problem_with(text: Str) -> Text {

@@ -1,8 +1,8 @@
 // A small cage for the tests.
-import ./cabling { Label }
+import ./commands
 import ./inventory { Inventory }
 import ./room { Room }
-import ./walk { Walk }
+import ./walk { Step, Walk }
 
 pub const panels_csv = "panel,port\nA,1\nA,2\nA,3\nA,4\nB,1\nB,2\nB,3\nB,4\n"
 pub const inventory_header = "order,label,a_panel,a_port,b_panel,b_port\n"
@@ -12,14 +12,14 @@ pub fn sample_room() -> Room { Room.read(panels_csv) }
 
 pub fn sample_inventory() -> Inventory { Inventory.read(inventory_csv, sample_room()) }
 
-// Returns a walk with these jumpers, each written as "LABEL PORT PORT".
-pub fn walk_of(lines: [Str]) -> Walk {
-  room = sample_room()
-  var found = Walk.new()
-  for line in lines {
-    words = line.words().list()
-    _ = found.add(Label.read(words[0]), room.ends(words[1], words[2]))
-  }
+pub fn step_of(line: Str) -> Step {
+  :step(step) = commands.parse(line, sample_room()) else panic("the line isn't a step")
+  step
+}
 
+// Returns the walk after these lines are typed.
+pub fn walk_of(lines: [Str]) -> Walk {
+  var found = Walk.new()
+  for line in lines { _ = found.apply(step_of(line)) }
   found
 }

@@ -20,8 +20,18 @@ pub fn Walk.in_order(self) -> List<Id<Jumper>> {
   @typed.filter(id => @jumpers.has(id))
 }
 
-pub fn Walk.add(edit self, take label: Label?, take ends: Ends) -> Id<Jumper> {
+fn Walk.add(edit self, take label: Label?, take ends: Ends) -> Id<Jumper> {
   id = @jumpers.add(Jumper { number: @typed.size + 1, label, ends })
   @typed.push(id)
   id
+}
+
+// A change that the technician makes to the walk.
+pub type Step = add(Label?, Ends)
+
+// Returns the jumper that the step is about.
+pub fn Walk.apply(edit self, step: Step) -> Id<Jumper> {
+  match step {
+    :add(label, ends) => @add(label, ends)
+  }
 }

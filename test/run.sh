@@ -4,4 +4,5 @@ set -eu
 
 printf 'panel,port\nA,1\nA,2\n' > panels.csv
 printf 'order,label,a_panel,a_port,b_panel,b_port\nWO-1,X1,A,1,A,2\n' > inventory.csv
-test "$("$PROGRAM" panels.csv inventory.csv)" = "2 ports, 1 ordered."
+printf 'X1 A:2 A:1\ndone\n' | "$PROGRAM" panels.csv inventory.csv > out
+grep -qxF '#1 matched: X1 A:1 A:2 (order WO-1)' out

@@ -1,0 +1,38 @@
+// A walk, together with how it compares with the inventory.
+import idmap { Id }
+import ./inventory { Inventory, Record }
+import ./matching { Class, Links }
+import ./walk { Jumper, Step, Walk }
+
+pub type Audit {
+  pub readonly inventory: Inventory,
+  pub readonly walk: Walk,
+  pub readonly links: Links,
+}
+  claim identical(@links, matching.link(@inventory, @walk))
+
+pub fn Audit.new(take inventory: Inventory, take walk: Walk) -> Audit {
+  links = matching.link(inventory, walk)
+  Audit { inventory, walk, links }
+}
+
+pub fn Audit.jumper(self, id: Id<Jumper>) -> read Jumper { @walk.jumpers.at(id) }
+
+pub fn Audit.record(self, id: Id<Record>) -> read Record { @inventory.records.at(id) }
+
+pub fn Audit.class_of(self, id: Id<Jumper>) -> Class {
+  matching.class_of(@inventory, @walk, @links, id)
+}
+
+pub fn Audit.missing(self) -> List<Id<Record>> { matching.missing(@inventory, @links) }
+
+// The jumper that a step was about, and the others whose records changed because of it.
+pub data Change { subject: Id<Jumper>, others: List<Id<Jumper>> }
+
+pub fn Audit.apply(edit self, step: Step) -> Change {
+  subject = @walk.apply(step)
+  before = replace(edit @links, matching.link(@inventory, @walk))
+  others =
+    @walk.in_order().filter(id => id != subject and before.right_of(id) != @links.right_of(id))
+  Change { subject, others }
+}

@@ -1,0 +1,43 @@
+// The lines that a technician can type.
+import unicode
+import ./cabling { Label }
+import ./room { Room }
+import ./walk { Step }
+
+pub type Command = step(Step) | list | missing | help | done | quit | blank
+
+// Why a line wasn't accepted.
+pub data Refusal { reason: Text }
+
+pub const help = """
+  LABEL PANEL:PORT PANEL:PORT  record a jumper, with - for the label if it has none
+  list                         show the jumpers and conflicts so far
+  missing                      show the ordered connections that aren't found yet
+  done                         end the walk
+  quit                         stop without ending the walk
+  """
+
+// A jumper takes at least three words and a command fewer, so any word can be a label.
+pub fn parse(line: Str, room: Room) -> Command {
+  words = unicode.words(line)
+  if words.size >= 3 { return :step(parse_jumper(words, room)) }
+  lowered = line.lower_ascii()
+  match unicode.words(lowered) {
+    [] => :blank
+    ["list"] => :list
+    ["missing"] => :missing
+    ["help"] => :help
+    ["done"] => :done
+    ["quit"] => :quit
+    else => fail Refusal { reason: "type LABEL PANEL:PORT PANEL:PORT, or help" }
+  }
+}
+
+// The last two words are the ends, and all before them is the label.
+fn parse_jumper(words: [Str], room: Room) -> Step {
+  require words.size >= 3
+
+  at = words.size - 2
+  ends = room.ends(words[at], words[at + 1]) catch e { fail Refusal { reason: e.message() } }
+  :add(Label.read(words[..at].join(" ")), ends)
+}

@@ -1,0 +1,22 @@
+import ./samples { sample_room }
+
+test "a jumper is a label of any number of words, and two ports" {
+  room = sample_room()
+  ends = room.ends("A:1", "B:2")
+  expect parse(" X1\tb:2  A:1 ", room) == :step(:add(Label.read("X1"), ends))
+  expect parse("Bob's uplink A:1 B:2", room) == :step(:add(Label.read("Bob's uplink"), ends))
+  expect parse("done A:1 B:2", room) == :step(:add(Label.read("done"), ends))
+  expect parse("- A:1 B:2", room) == :step(:add(none, ends))
+}
+
+test "commands are read in either case" {
+  expect parse("Done ", sample_room()) == :done
+  expect parse(" ", sample_room()) == :blank
+}
+
+test "any other line is refused" {
+  room = sample_room()
+  expect parse("X1 A:1 B:9", room) fails Refusal { reason: "the room has no port B:9" }
+  expect parse("X1 A:1 a:1", room) fails Refusal { reason: "both ends are A:1" }
+  expect parse(each("A:1 B:1", "done now", "X1"), room) fails Refusal { .. }
+}

@@ -1,0 +1,66 @@
+// The lines that tell the technician what was found.
+import idmap { Id }
+import ./audit { Audit, Change }
+import ./cabling { Port, label_text }
+import ./conflicts { conflicts_in }
+import ./inventory { Record }
+import ./matching { Class }
+import ./walk { Jumper }
+
+fn jumper_line(audit: Audit, id: Id<Jumper>) -> Text {
+  jumper = audit.jumper(id)
+  class = audit.class_of(id)
+  line = "#{jumper.number} {class.name}: {label_text(jumper.label)} {jumper.ends}"
+  record = audit.record(audit.links.right_of(id) else return line)
+  difference = match class {
+    :mislabeled => " has the label {record.label.text}"
+    :moved => " has the ends {record.ends}"
+    :matched | :unordered => ""
+  }
+
+  "{line} (order {record.order}{difference})"
+}
+
+fn missing_line(audit: Audit, id: Id<Record>) -> Text {
+  record = audit.record(id)
+  "missing: {record.label.text} {record.ends} (order {record.order})"
+}
+
+fn conflict_line(audit: Audit, port: Port, ids: [Id<Jumper>]) -> Text {
+  "CONFLICT: {port} is claimed by {ids.map(id => "#{audit.jumper(id).number}").join(", ")}"
+}
+
+fn conflict_lines(audit: Audit) -> List<Text> {
+  conflicts_in(audit.walk).map((port, ids) => conflict_line(audit, port, ids))
+}
+
+// The answer to a step.
+pub fn change_lines(audit: Audit, change: Change) -> List<Text> {
+  var lines: List<Text> = [jumper_line(audit, change.subject)]
+  for id in change.others { lines.push("  now {jumper_line(audit, id)}") }
+  for port, ids in conflicts_in(audit.walk) {
+    if ids.has(change.subject) { lines.push("  {conflict_line(audit, port, ids)}") }
+  }
+
+  lines
+}
+
+pub fn found_lines(audit: Audit) -> List<Text> {
+  audit.walk.in_order().map(id => jumper_line(audit, id)) + conflict_lines(audit)
+}
+
+pub fn missing_lines(audit: Audit) -> List<Text> {
+  audit.missing().map(id => missing_line(audit, id))
+}
+
+pub fn totals(audit: Audit) -> Text {
+  classes = audit.walk.in_order().map(id => audit.class_of(id))
+  counts = Class.all.map(class => "{classes.count(each => each == class)} {class.name}")
+  in_conflict = conflicts_in(audit.walk).size.with_noun("port", "ports")
+  "{counts.join(", ")}; {audit.missing().size} missing; {in_conflict} in conflict."
+}
+
+// What's printed when the walk ends.
+pub fn closing_lines(audit: Audit) -> List<Text> {
+  missing_lines(audit) + conflict_lines(audit) + [totals(audit)]
+}
