@@ -13,7 +13,7 @@ pub const help = """
   LABEL PANEL:PORT PANEL:PORT  record a jumper, with - for the label if it has none
   list                         show the jumpers and conflicts so far
   missing                      show the ordered connections that aren't found yet
-  done                         end the walk
+  done                         end the walk, and save the findings
   quit                         stop without ending the walk
   """
 

@@ -8,28 +8,30 @@ import ./room { Room }
 import ./session { Session }
 import ./sheet { BadLine }
 import ./walk { Walk }
+import ./walk_folder { Unusable, WalkFolder }
 
 // Audits the jumpers in a cage against its patch inventory.
 data Options {
   panels: cli.File,  // a CSV file with the columns panel and port
   // a CSV file with the columns order, label, a_panel, a_port, b_panel and b_port
   inventory: cli.File,
+  // the folder to keep this walk and its findings in
+  walk: cli.File,
 }
 
-Options is cli.Cli { panels as "PANELS", inventory as "INVENTORY" }
-
-type BadFile { message: Text }
+Options is cli.Cli { panels as "PANELS", inventory as "INVENTORY", walk as "WALK" }
 
 fn load<T: Owned>(path: Path, parse: fn(Str) -> T fails BadLine) -> T {
   parse(io.read_text(path)) catch BadLine(e) {
-    fail BadFile { message: "{path}, line {e.line}: {e.problem}" }
+    fail Unusable { message: "{path}, line {e.line}: {e.problem}" }
   }
 }
 
 fn run(options: Options) -> u8 {
   room = load(options.panels.path(), text => Room.read(text))
   ordered = load(options.inventory.path(), text => Inventory.read(text, room))
-  var conversation = Session.new(room, Audit.new(ordered, Walk.new()))
+  folder = WalkFolder.open(options.walk.path(), [options.panels.path(), options.inventory.path()])
+  var conversation = Session.new(room, Audit.new(ordered, Walk.new()), folder)
   match conversation.run() {
     :done => 0
     :paused => 3
@@ -40,7 +42,7 @@ fn main() -> u8 {
   options = cli.read<Options>("cagewalk") catch e { return cli.report(e) }
   run(options) catch e {
     match e {
-      BadFile(bad) => io.report(2, "cagewalk: {system.unquoted_line(bad.message)}")
+      Unusable(bad) => io.report(2, "cagewalk: {system.unquoted_line(bad.message)}")
       io.Error(failure) => io.report(2, "cagewalk: {failure}")
     }
   }

@@ -1,8 +1,10 @@
 // These tests run the real main on a simulated machine.
-import server/scenarios { CommandResult, run_command, write_file }
+import server/scenarios {
+  CommandResult, becomes_true, read_file, run_command, start_command, write_file,
+}
 import ./samples { inventory_csv, panels_csv }
 
-const arguments = "panels.csv inventory.csv"
+const arguments = "panels.csv inventory.csv walk"
 
 fn with_tool(scene: fn()) {
   scenarios.run(main, autostart: false, () => {
@@ -18,7 +20,7 @@ fn failure(message: Str) -> CommandResult {
 
 test "a file that can't be used is named" with scenarios {
   with_tool(() => {
-    expect run_command("x inventory.csv") == failure("\"x\": no such file or folder")
+    expect run_command("x inventory.csv walk") == failure("\"x\": no such file or folder")
     write_file("inventory.csv", inventory_csv + "WO-3,X3,A,3,C,3\n")
     expect run_command(arguments) == failure("inventory.csv, line 4: the room has no port C:3")
     write_file("panels.csv", "panel,port\nA,\n")
@@ -48,6 +50,7 @@ test "each jumper is answered, and the end lists what nobody found" with scenari
       missing: X2 A:2 B:2 (order WO-2)
       CONFLICT: A:1 is claimed by #2, #3
       0 matched, 1 mislabeled, 0 moved, 2 unordered; 1 missing; 1 port in conflict.
+      The findings are saved in walk/findings.csv.
       """
   })
 }
@@ -68,5 +71,33 @@ test "the technician can look back, and a mistake doesn't stop the walk" with sc
 test "a label can't control the terminal" with scenarios {
   with_tool(() => {
     expect not answers(["\u{1b}[2J A:1 B:1", "done"]).contains("\u{1b}")
+  })
+}
+
+test "the findings are saved only when the walk is ended" with scenarios {
+  with_tool(() => {
+    _ = answers(["X1 A:1 B:1", each("quit", "")], exit_code: 3)
+    expect read_file("walk/findings.csv") is none
+    _ = answers(["done"])
+    expect read_file("walk/findings.csv") is some(sheet) and sheet.contains("missing,,,,,WO-2")
+  })
+}
+
+test "the findings aren't saved over an input" with scenarios {
+  with_tool(() => {
+    write_file("findings.csv", inventory_csv)
+    expect run_command("panels.csv findings.csv .", input: "done")
+      == failure("findings.csv is an input, and the walk would be saved over it")
+  })
+}
+
+test "a walk can be open in only one run" with scenarios {
+  with_tool(() => {
+    first = start_command(arguments, has_terminal: true)
+    expect becomes_true(1s, () => first.terminal_output().contains("ordered connections"))
+    expect run_command(arguments, input: "done")
+      == failure("the walk in walk is open in another run")
+    first.type_text("done\n")
+    expect first.wait_for_exit(1s) == 0
   })
 }

@@ -26,8 +26,12 @@ fn missing_line(audit: Audit, id: Id<Record>) -> Text {
   "missing: {record.label.text} {record.ends} (order {record.order})"
 }
 
+pub fn numbers(audit: Audit, ids: [Id<Jumper>]) -> Text {
+  ids.map(id => "#{audit.jumper(id).number}").join(", ")
+}
+
 fn conflict_line(audit: Audit, port: Port, ids: [Id<Jumper>]) -> Text {
-  "CONFLICT: {port} is claimed by {ids.map(id => "#{audit.jumper(id).number}").join(", ")}"
+  "CONFLICT: {port} is claimed by {numbers(audit, ids)}"
 }
 
 fn conflict_lines(audit: Audit) -> List<Text> {

@@ -3,14 +3,18 @@ import io
 import printf
 import ./audit { Audit }
 import ./commands { Command, Refusal }
+import ./findings
 import ./report
 import ./room { Room }
+import ./walk_folder { WalkFolder }
 
 pub type Ending = done | paused
 
-pub type Session { room: Room, audit: Audit }
+pub type Session { room: Room, audit: Audit, folder: WalkFolder }
 
-pub fn Session.new(take room: Room, take audit: Audit) -> Session { Session { room, audit } }
+pub fn Session.new(take room: Room, take audit: Audit, take folder: WalkFolder) -> Session {
+  Session { room, audit, folder }
+}
 
 pub fn Session.run(edit self) -> Ending {
   ordered = @audit.inventory.records.size().with_noun("ordered connection", "ordered connections")
@@ -43,6 +47,8 @@ fn Session.respond(edit self, line: [u8]) -> Ending? {
     :quit => return :paused
     :done => {
       say(report.closing_lines(@audit))
+      @folder.save_findings(findings.to_csv(@audit))
+      say(["The findings are saved in {@folder.findings_path()}."])
       return :done
     }
   }

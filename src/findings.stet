@@ -1,0 +1,76 @@
+// The findings, as a sheet for the work-order team.
+import csv
+import idmap { Id }
+import ./audit { Audit }
+import ./cabling { label_text }
+import ./conflicts { Claimants, conflicts_in }
+import ./inventory { Record }
+import ./report
+import ./walk { Jumper }
+
+data Row {
+  finding: Text,
+  jumper: Int? = none,
+  found_label: Text = "",
+  found_a: Text = "",
+  found_b: Text = "",
+  order: Text = "",
+  ordered_label: Text = "",
+  ordered_a: Text = "",
+  ordered_b: Text = "",
+  ports_in_conflict: Text = "",
+  note: Text = "",
+}
+
+Row is csv.Csv
+
+fn Row.with_record(take self, record: Record) -> Row {
+  Row {
+    ..self,
+    order: record.order,
+    ordered_label: record.label.text,
+    ordered_a: record.ends.a,
+    ordered_b: record.ends.b,
+  }
+}
+
+// A jumper's own row names its conflicts, so that one that matched isn't filtered out unseen.
+fn jumper_row(audit: Audit, id: Id<Jumper>, conflicts: Claimants) -> Row {
+  jumper = audit.jumper(id)
+  row = Row {
+    finding: audit.class_of(id).name,
+    jumper: jumper.number,
+    found_label: label_text(jumper.label),
+    found_a: jumper.ends.a,
+    found_b: jumper.ends.b,
+    ports_in_conflict: [jumper.ends.a, jumper.ends.b].filter(port => conflicts.has(port)).join(" "),
+  }
+
+  row.with_record(audit.record(audit.links.right_of(id) else return row))
+}
+
+// There's a row for each jumper, then for each missing record, and then for each port in conflict.
+fn rows(audit: Audit) -> List<Row> {
+  conflicts = conflicts_in(audit.walk)
+  found = audit.walk.in_order().map(id => jumper_row(audit, id, conflicts))
+  missing = audit.missing().map(id => Row { finding: "missing" }.with_record(audit.record(id)))
+  contested = conflicts.map((port, ids) => {
+    Row {
+      finding: "conflict",
+      ports_in_conflict: port,
+      note: "claimed by {report.numbers(audit, ids)}",
+    }
+  })
+
+  found + missing + contested
+}
+
+pub fn to_csv(audit: Audit) -> Text {
+  var writer = csv.Writer.for_people(',')
+  writer.write_header<Row>()
+  for row in rows(audit) {
+    writer.write_record(row) catch _ { panic("a row holds only text and a number") }
+  }
+
+  "\u{feff}{writer.take_text()}"  // Excel needs this mark to read the file as UTF-8.
+}
