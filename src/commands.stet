@@ -1,8 +1,9 @@
 // The lines that a technician can type.
 import unicode
-import ./cabling { Label }
+import ./cabling { Label, label_text }
 import ./room { Room }
-import ./walk { Step }
+import ./sheet { BadLine }
+import ./walk { Step, Walk }
 
 pub type Command = step(Step) | list | missing | help | done | quit | blank
 
@@ -14,7 +15,7 @@ pub const help = """
   list                         show the jumpers and conflicts so far
   missing                      show the ordered connections that aren't found yet
   done                         end the walk, and save the findings
-  quit                         stop without ending the walk
+  quit                         pause the walk, to go on with it later
   """
 
 // A jumper takes at least three words and a command fewer, so any word can be a label.
@@ -40,4 +41,29 @@ fn parse_jumper(words: [Str], room: Room) -> Step {
   at = words.size - 2
   ends = room.ends(words[at], words[at + 1]) catch e { fail Refusal { reason: e.message() } }
   :add(Label.read(words[..at].join(" ")), ends)
+}
+
+// Returns a line that `parse` reads as this step.
+pub fn line_for(step: Step) -> Text {
+  match step {
+    :add(label, ends) => "{label_text(label)} {ends}"
+  }
+}
+
+// Returns the walk that results from these lines, each of which is a step.
+pub fn replay(text: Str, room: Room) -> Walk {
+  var found = Walk.new()
+  for index, line in text.split('\n').list() {
+    {
+      match parse(line, room) {
+        :step(step) => _ = found.apply(step)
+        :blank => {}
+        else => fail Refusal { reason: "this isn't a step of a walk" }
+      }
+    } catch refusal {
+      fail BadLine { line: index + 1, problem: refusal.reason }
+    }
+  }
+
+  found
 }

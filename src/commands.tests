@@ -20,3 +20,19 @@ test "any other line is refused" {
   expect parse("X1 A:1 a:1", room) fails Refusal { reason: "both ends are A:1" }
   expect parse(each("A:1 B:1", "done now", "X1"), room) fails Refusal { .. }
 }
+
+test "any jumper that's accepted reads back the same" (label: Text) {
+  room = sample_room()
+  step = parse_jumper(unicode.words("x{label} b:2 a:1"), room)
+  expect parse(line_for(step), room) == :step(step)
+  expect replay("{line_for(step)}\n", room).jumpers.size() == 1
+}
+
+test "a line that can't be replayed is named" {
+  expect replay("X1 A:1 B:1\n\nX2 A:2 C:2\n", sample_room()) fails BadLine {
+    line: 3,
+    problem: "the room has no port C:2",
+  }
+
+  expect replay("done\n", sample_room()) fails BadLine { line: 1, .. }
+}

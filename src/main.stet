@@ -3,11 +3,11 @@ import cli
 import io
 import system
 import ./audit { Audit }
+import ./commands
 import ./inventory { Inventory }
 import ./room { Room }
 import ./session { Session }
 import ./sheet { BadLine }
-import ./walk { Walk }
 import ./walk_folder { Unusable, WalkFolder }
 
 // Audits the jumpers in a cage against its patch inventory.
@@ -21,17 +21,24 @@ data Options {
 
 Options is cli.Cli { panels as "PANELS", inventory as "INVENTORY", walk as "WALK" }
 
-fn load<T: Owned>(path: Path, parse: fn(Str) -> T fails BadLine) -> T {
-  parse(io.read_text(path)) catch BadLine(e) {
+// Adds the file's name to a failure to parse it.
+fn in_file<T: Owned>(path: Path, parse: fn() -> T fails BadLine) -> T {
+  parse() catch BadLine(e) {
     fail Unusable { message: "{path}, line {e.line}: {e.problem}" }
   }
+}
+
+fn load<T: Owned>(path: Path, parse: fn(Str) -> T fails BadLine) -> T {
+  text = io.read_text(path)
+  in_file(path, () => parse(text))
 }
 
 fn run(options: Options) -> u8 {
   room = load(options.panels.path(), text => Room.read(text))
   ordered = load(options.inventory.path(), text => Inventory.read(text, room))
   folder = WalkFolder.open(options.walk.path(), [options.panels.path(), options.inventory.path()])
-  var conversation = Session.new(room, Audit.new(ordered, Walk.new()), folder)
+  so_far = in_file(folder.steps_path(), () => commands.replay(folder.steps, room))
+  var conversation = Session.new(room, Audit.new(ordered, so_far), folder)
   match conversation.run() {
     :done => 0
     :paused => 3

@@ -1,6 +1,7 @@
 // These tests run the real main on a simulated machine.
 import server/scenarios {
-  CommandResult, becomes_true, read_file, run_command, start_command, write_file,
+  CommandResult, becomes_true, check_all_or_nothing, power_loss, set_disk_fault, read_file,
+  run_command, start_command, write_file,
 }
 import ./samples { inventory_csv, panels_csv }
 
@@ -64,6 +65,7 @@ test "the technician can look back, and a mistake doesn't stop the walk" with sc
       1 matched, 0 mislabeled, 0 moved, 0 unordered; 1 missing; 0 ports in conflict.
       missing: X2 A:2 B:2 (order WO-2)
       1 matched, 0 mislabeled, 0 moved, 0 unordered; 1 missing; 0 ports in conflict.
+      The walk is paused. Run the same command to go on, and type done to end it.
       """
   })
 }
@@ -99,5 +101,50 @@ test "a walk can be open in only one run" with scenarios {
       == failure("the walk in walk is open in another run")
     first.type_text("done\n")
     expect first.wait_for_exit(1s) == 0
+  })
+}
+
+test "a jumper that was answered survives a power cut" with scenarios {
+  with_tool(() => {
+    process = start_command(arguments, has_terminal: true)
+    process.type_text("X1 A:1 B:1\n")
+    expect becomes_true(1s, () => process.terminal_output().contains("#1 matched"))
+    power_loss()
+    expect answers(["X2 A:2 B:2", "done"]) == """
+      Going on with this walk: 1 matched, 0 mislabeled, 0 moved, 0 unordered; 1 missing; 0 ports in conflict.
+      #2 matched: X2 A:2 B:2 (order WO-2)
+      2 matched, 0 mislabeled, 0 moved, 0 unordered; 0 missing; 0 ports in conflict.
+      The findings are saved in walk/findings.csv.
+      """
+  })
+}
+
+test "a jumper that can't be saved isn't answered" with scenarios {
+  with_tool(() => {
+    _ = answers(["X1 A:1 B:1"], exit_code: 3)
+    set_disk_fault(:full)
+    result = run_command(arguments, input: "X2 A:2 B:2\ndone\n")
+    expect result.exit_code == 2 and result.stderr.contains("steps.txt")
+    expect not result.stdout.contains("#2")
+    expect read_file("walk/steps.txt") == "X1 A:1 B:1\n"
+  })
+}
+
+test "whatever fails, the findings are the old ones or the new ones" with scenarios {
+  with_tool(() => {
+    _ = answers(["done"])
+    _ = answers(["X1 A:1 B:1"], exit_code: 3)
+    check_all_or_nothing(arguments, input: "done\n")
+  })
+}
+
+test "steps that were edited by hand are added to, or else named" with scenarios {
+  with_tool(() => {
+    _ = answers(["done"])
+    write_file("walk/steps.txt", "X1 A:1 B:1")
+    _ = answers(["X2 A:2 B:2", "done"])
+    expect read_file("walk/steps.txt") == "X1 A:1 B:1\nX2 A:2 B:2\n"
+    write_file("walk/steps.txt", "X1 A:1 B:9\n")
+    expect run_command(arguments) == failure("walk/steps.txt, line 1: the room has no port B:9")
   })
 }

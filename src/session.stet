@@ -6,6 +6,7 @@ import ./commands { Command, Refusal }
 import ./findings
 import ./report
 import ./room { Room }
+import ./walk { Step }
 import ./walk_folder { WalkFolder }
 
 pub type Ending = done | paused
@@ -19,6 +20,17 @@ pub fn Session.new(take room: Room, take audit: Audit, take folder: WalkFolder) 
 pub fn Session.run(edit self) -> Ending {
   ordered = @audit.inventory.records.size().with_noun("ordered connection", "ordered connections")
   say(["{ordered}. Type each jumper as LABEL PANEL:PORT PANEL:PORT, or type help."])
+  if @audit.walk.jumpers.size() > 0 { say(["Going on with this walk: {report.totals(@audit)}"]) }
+
+  ending = @converse()
+  if ending is :paused {
+    say(["The walk is paused. Run the same command to go on, and type done to end it."])
+  }
+
+  ending
+}
+
+fn Session.converse(edit self) -> Ending {
   var input = io.stdin()
   while input.read_line() is some(line) {
     ending = @respond(line) catch Refusal(refusal) {
@@ -36,10 +48,7 @@ pub fn Session.run(edit self) -> Ending {
 fn Session.respond(edit self, line: [u8]) -> Ending? {
   text = line.utf8() else fail Refusal { reason: "the line isn't UTF-8" }
   match commands.parse(text, @room) {
-    :step(step) => {
-      change = @audit.apply(step)
-      say(report.change_lines(@audit, change))
-    }
+    :step(step) => @take_step(step)
     :list => say(report.found_lines(@audit) + [report.totals(@audit)])
     :missing => say(report.missing_lines(@audit) + [report.totals(@audit)])
     :help => Console.print(commands.help)
@@ -54,6 +63,15 @@ fn Session.respond(edit self, line: [u8]) -> Ending? {
   }
 
   none
+}
+
+fn Session.take_step(edit self, step: Step) {
+  // The technician gets an answer only once the step is saved.
+  claim before say(_) { WalkFolder.save_step returned _ }
+
+  change = @audit.apply(step)
+  @folder.save_step(commands.line_for(step))
+  say(report.change_lines(@audit, change))
 }
 
 // Names come from other people's files, so they mustn't be able to control the terminal.
