@@ -27,12 +27,14 @@ pub fn Audit.class_of(self, id: Id<Jumper>) -> Class {
 pub fn Audit.missing(self) -> List<Id<Record>> { matching.missing(@inventory, @links) }
 
 // The jumper that a step was about, and the others whose records changed because of it.
-pub data Change { subject: Id<Jumper>, others: List<Id<Jumper>> }
+// `removed` holds the subject if it's no longer in the walk.
+pub data Change { subject: Id<Jumper>, removed: Jumper?, others: List<Id<Jumper>> }
 
 pub fn Audit.apply(edit self, step: Step) -> Change {
+  removed: Jumper? = if step is :remove(number) { @jumper(@walk.numbered(number)) } else { none }
   subject = @walk.apply(step)
   before = replace(edit @links, matching.link(@inventory, @walk))
   others =
     @walk.in_order().filter(id => id != subject and before.right_of(id) != @links.right_of(id))
-  Change { subject, others }
+  Change { subject, removed, others }
 }

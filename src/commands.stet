@@ -12,6 +12,7 @@ pub data Refusal { reason: Text }
 
 pub const help = """
   LABEL PANEL:PORT PANEL:PORT  record a jumper, with - for the label if it has none
+  remove N                     take back jumper number N
   list                         show the jumpers and conflicts so far
   missing                      show the ordered connections that aren't found yet
   done                         end the walk, and save the findings
@@ -25,6 +26,7 @@ pub fn parse(line: Str, room: Room) -> Command {
   lowered = line.lower_ascii()
   match unicode.words(lowered) {
     [] => :blank
+    ["remove", number] => :step(:remove(parse_number(number)))
     ["list"] => :list
     ["missing"] => :missing
     ["help"] => :help
@@ -32,6 +34,10 @@ pub fn parse(line: Str, room: Room) -> Command {
     ["quit"] => :quit
     else => fail Refusal { reason: "type LABEL PANEL:PORT PANEL:PORT, or help" }
   }
+}
+
+fn parse_number(word: Str) -> Int {
+  word.trim_prefix("#").to_int() else fail Refusal { reason: "{word} isn't a jumper's number" }
 }
 
 // The last two words are the ends, and all before them is the label.
@@ -47,6 +53,7 @@ fn parse_jumper(words: [Str], room: Room) -> Step {
 pub fn line_for(step: Step) -> Text {
   match step {
     :add(label, ends) => "{label_text(label)} {ends}"
+    :remove(number) => "remove {number}"
   }
 }
 
@@ -56,7 +63,7 @@ pub fn replay(text: Str, room: Room) -> Walk {
   for index, line in text.split('\n').list() {
     {
       match parse(line, room) {
-        :step(step) => _ = found.apply(step)
+        :step(step) => _ = found.apply(step) catch e { fail Refusal { reason: e.message() } }
         :blank => {}
         else => fail Refusal { reason: "this isn't a step of a walk" }
       }

@@ -148,3 +148,25 @@ test "steps that were edited by hand are added to, or else named" with scenarios
     expect run_command(arguments) == failure("walk/steps.txt, line 1: the room has no port B:9")
   })
 }
+
+test "removing a jumper frees its record and its ports, but not its number" with scenarios {
+  with_tool(() => {
+    _ = answers(["X1 A:1 B:1", "X1 A:1 B:3"], exit_code: 3)
+    expect answers(
+      ["remove 1", "remove 1", "remove 0", "remove -9223372036854775808"],
+      exit_code: 3,
+    ) == """
+      Going on with this walk: 1 matched, 0 mislabeled, 0 moved, 1 unordered; 1 missing; 1 port in conflict.
+      #1 removed: X1 A:1 B:1
+        now #2 moved: X1 A:1 B:3 (order WO-1 has the ends A:1 B:1)
+      Refused: there's no jumper #1.
+      Refused: there's no jumper #0.
+      Refused: there's no jumper #-9223372036854775808.
+      The walk is paused. Run the same command to go on, and type done to end it.
+      """
+    expect answers(["X2 A:2 B:2", "done"]).contains("""
+      #3 matched: X2 A:2 B:2 (order WO-2)
+      1 matched, 0 mislabeled, 1 moved, 0 unordered; 0 missing; 0 ports in conflict.
+      """)
+  })
+}

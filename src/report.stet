@@ -7,10 +7,13 @@ import ./inventory { Record }
 import ./matching { Class }
 import ./walk { Jumper }
 
+fn described(jumper: Jumper, status: Str) -> Text {
+  "#{jumper.number} {status}: {label_text(jumper.label)} {jumper.ends}"
+}
+
 fn jumper_line(audit: Audit, id: Id<Jumper>) -> Text {
-  jumper = audit.jumper(id)
   class = audit.class_of(id)
-  line = "#{jumper.number} {class.name}: {label_text(jumper.label)} {jumper.ends}"
+  line = described(audit.jumper(id), class.name)
   record = audit.record(audit.links.right_of(id) else return line)
   difference = match class {
     :mislabeled => " has the label {record.label.text}"
@@ -40,7 +43,13 @@ fn conflict_lines(audit: Audit) -> List<Text> {
 
 // The answer to a step.
 pub fn change_lines(audit: Audit, change: Change) -> List<Text> {
-  var lines: List<Text> = [jumper_line(audit, change.subject)]
+  first = if change.removed is some(jumper) {
+    described(jumper, "removed")
+  } else {
+    jumper_line(audit, change.subject)
+  }
+
+  var lines: List<Text> = [first]
   for id in change.others { lines.push("  now {jumper_line(audit, id)}") }
   for port, ids in conflicts_in(audit.walk) {
     if ids.has(change.subject) { lines.push("  {conflict_line(audit, port, ids)}") }

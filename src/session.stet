@@ -69,7 +69,7 @@ fn Session.take_step(edit self, step: Step) {
   // The technician gets an answer only once the step is saved.
   claim before say(_) { WalkFolder.save_step returned _ }
 
-  change = @audit.apply(step)
+  change = @audit.apply(step) catch e { fail Refusal { reason: e.message() } }
   @folder.save_step(commands.line_for(step))
   say(report.change_lines(@audit, change))
 }

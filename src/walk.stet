@@ -5,7 +5,8 @@ import ./cabling { Ends, Label }
 // `number` is what the technician knows it by.
 pub data Jumper { number: Int, label: Label?, ends: Ends }
 
-// Jumper number n has the id `typed[n - 1]`.
+// Jumper number n has the id `typed[n - 1]`. The id of a removed jumper stays in that list and
+// finds nothing, so no number is used twice.
 pub type Walk { pub readonly jumpers: IdMap<Jumper> = IdMap.new(), typed: List<Id<Jumper>> = [] }
   claim every id: Id<Jumper> {
     if @jumpers.has(id) { @typed.has(id) }
@@ -20,6 +21,18 @@ pub fn Walk.in_order(self) -> List<Id<Jumper>> {
   @typed.filter(id => @jumpers.has(id))
 }
 
+pub data NoSuchJumper { number: Int }
+
+pub fn NoSuchJumper.message(self) -> Text { "there's no jumper #{@number}" }
+
+pub fn Walk.numbered(self, number: Int) -> Id<Jumper> {
+  if not 1 <= number <= @typed.size or not @jumpers.has(@typed[number - 1]) {
+    fail NoSuchJumper { number }
+  }
+
+  @typed[number - 1]
+}
+
 fn Walk.add(edit self, take label: Label?, take ends: Ends) -> Id<Jumper> {
   id = @jumpers.add(Jumper { number: @typed.size + 1, label, ends })
   @typed.push(id)
@@ -27,11 +40,16 @@ fn Walk.add(edit self, take label: Label?, take ends: Ends) -> Id<Jumper> {
 }
 
 // A change that the technician makes to the walk.
-pub type Step = add(Label?, Ends)
+pub type Step = add(Label?, Ends) | remove(number: Int)
 
 // Returns the jumper that the step is about.
 pub fn Walk.apply(edit self, step: Step) -> Id<Jumper> {
   match step {
     :add(label, ends) => @add(label, ends)
+    :remove(number) => {
+      id = @numbered(number)
+      _ = @jumpers.remove(id)
+      id
+    }
   }
 }
