@@ -26,6 +26,14 @@ pub fn Audit.class_of(self, id: Id<Jumper>) -> Class {
 
 pub fn Audit.missing(self) -> List<Id<Record>> { matching.missing(@inventory, @links) }
 
+// A jumper is disputed if it could be a record's, moved, but wasn't counted so. Returns that
+// record. Finding the record just as it was ordered settles the dispute.
+pub fn Audit.disputed_record(self, id: Id<Jumper>) -> Id<Record>? {
+  record = try @inventory.with_label(try @jumper(id).label)
+  holder = @links.left_of(record) else return record
+  if holder == id or @class_of(holder) is :matched { none } else { record }
+}
+
 // The jumper that a step was about, and the others whose records changed because of it.
 // `removed` holds the subject if it's no longer in the walk.
 pub data Change { subject: Id<Jumper>, removed: Jumper?, others: List<Id<Jumper>> }

@@ -13,6 +13,7 @@ pub data Refusal { reason: Text }
 pub const help = """
   LABEL PANEL:PORT PANEL:PORT  record a jumper, with - for the label if it has none
   remove N                     take back jumper number N
+  reclassify N                 count a disputed jumper as moved, or undo that
   list                         show the jumpers and conflicts so far
   missing                      show the ordered connections that aren't found yet
   done                         end the walk, and save the findings
@@ -27,6 +28,7 @@ pub fn parse(line: Str, room: Room) -> Command {
   match unicode.words(lowered) {
     [] => :blank
     ["remove", number] => :step(:remove(parse_number(number)))
+    ["reclassify", number] => :step(:reclassify(parse_number(number)))
     ["list"] => :list
     ["missing"] => :missing
     ["help"] => :help
@@ -54,6 +56,7 @@ pub fn line_for(step: Step) -> Text {
   match step {
     :add(label, ends) => "{label_text(label)} {ends}"
     :remove(number) => "remove {number}"
+    :reclassify(number) => "reclassify {number}"
   }
 }
 

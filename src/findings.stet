@@ -44,6 +44,7 @@ fn jumper_row(audit: Audit, id: Id<Jumper>, conflicts: Claimants) -> Row {
     found_a: jumper.ends.a,
     found_b: jumper.ends.b,
     ports_in_conflict: [jumper.ends.a, jumper.ends.b].filter(port => conflicts.has(port)).join(" "),
+    note: report.remark(audit, id) else "",
   }
 
   row.with_record(audit.record(audit.links.right_of(id) else return row))

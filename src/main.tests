@@ -45,7 +45,8 @@ test "each jumper is answered, and the end lists what nobody found" with scenari
     expect answers(["X1 A:3 B:3", "", "- B:1 A:1", "Z A:1 B:4", "done", "X2 A:2 B:2"]) == """
       #1 moved: X1 A:3 B:3 (order WO-1 has the ends A:1 B:1)
       #2 mislabeled: - A:1 B:1 (order WO-1 has the label X1)
-        now #1 unordered: X1 A:3 B:3
+        now #1 unordered: X1 A:3 B:3; disputed, as it has the label of order WO-1
+        To count #1 as moved, type reclassify 1.
       #3 unordered: Z A:1 B:4
         CONFLICT: A:1 is claimed by #2, #3
       missing: X2 A:2 B:2 (order WO-2)
@@ -168,5 +169,34 @@ test "removing a jumper frees its record and its ports, but not its number" with
       #3 matched: X2 A:2 B:2 (order WO-2)
       1 matched, 0 mislabeled, 1 moved, 0 unordered; 0 missing; 0 ports in conflict.
       """)
+  })
+}
+
+test "two jumpers with each other's labels can be reclassified as moved, and back" with scenarios {
+  with_tool(() => {
+    expect answers(["X2 A:1 B:1", "X1 A:2 B:2", "reclassify 1", "done"]) == """
+      #1 mislabeled: X2 A:1 B:1 (order WO-1 has the label X1); disputed, as it has the label of order WO-2
+        To count #1 as moved, type reclassify 1.
+      #2 mislabeled: X1 A:2 B:2 (order WO-2 has the label X2); disputed, as it has the label of order WO-1
+        To count #2 as moved, type reclassify 2.
+      #1 moved: X2 A:1 B:1 (order WO-2 has the ends A:2 B:2); reclassified by the technician
+        now #2 moved: X1 A:2 B:2 (order WO-1 has the ends A:1 B:1)
+      0 matched, 0 mislabeled, 2 moved, 0 unordered; 0 missing; 0 ports in conflict.
+      The findings are saved in walk/findings.csv.
+      """
+    expect read_file("walk/findings.csv") is some(sheet)
+      and sheet.contains("moved,1,X2,A:1,B:1,WO-2,X2,A:2,B:2,,reclassified by the technician")
+    expect answers(["reclassify 1", "done"]).contains("0 matched, 2 mislabeled, 0 moved")
+  })
+}
+
+test "only a disputed jumper can be reclassified" with scenarios {
+  with_tool(() => {
+    _ = answers(["X1 A:1 B:1", "X1 A:2 B:2", "Z A:3 B:3"], exit_code: 3)
+    number = each(1..=3)
+    expect answers(["reclassify {number}"], exit_code: 3)
+      .contains("Refused: #{number} isn't disputed.")
+    expect answers(["reclassify 4"], exit_code: 3).contains("Refused: there's no jumper #4.")
+    expect read_file("walk/steps.txt") is some(steps) and not steps.contains("reclassify")
   })
 }

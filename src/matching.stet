@@ -19,13 +19,18 @@ spec fn fits(jumper: Jumper, record: Record) -> Bool {
 }
 
 // The reasons to think that a jumper is a record's, strongest first.
-type Evidence = label_and_ends | ends | label
+type Evidence = label_and_ends | trusted_label | ends | label
 
 fn candidate(inventory: Inventory, jumper: Jumper, evidence: Evidence) -> Id<Record>? {
   match evidence {
     :label_and_ends => {
       record = try inventory.with_ends(jumper.ends)
       if inventory.with_label(try jumper.label) == record { record } else { none }
+    }
+    :trusted_label => if jumper.trusts_label {
+      inventory.with_label(try jumper.label)
+    } else {
+      none
     }
     :ends => inventory.with_ends(jumper.ends)
     :label => inventory.with_label(try jumper.label)
@@ -133,6 +138,7 @@ pub fn link(inventory: Inventory, walk: Walk) -> Links {
 
   var links: Links = Pairs.new()
   link_by(edit links, inventory, walk, :label_and_ends)
+  link_by(edit links, inventory, walk, :trusted_label)
   link_by(edit links, inventory, walk, :ends)
   link_by(edit links, inventory, walk, :label)
   links

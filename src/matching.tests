@@ -40,3 +40,10 @@ test "ends count for more than a label" {
   expect outcome(["X2 A:1 B:1", "X1 A:2 B:2"]) == "mislabeled WO-1, mislabeled WO-2"
   expect outcome(["X2 A:1 B:1", "X1 A:1 B:1"]) == "moved WO-2, matched WO-1"
 }
+
+test "a ruling outranks ends and an earlier ruling, but not an exact match" {
+  expect outcome(["X1 A:3 B:3", "Z A:1 B:1", "reclassify 1"]) == "moved WO-1, unordered, no WO-2"
+  expect outcome(["X1 A:3 B:3", "X1 A:2 B:2", "reclassify 1", "reclassify 2"])
+    == "unordered, moved WO-1, no WO-2"
+  expect outcome(["X2 A:1 B:1", "reclassify 1", "X2 A:2 B:2"]) == "mislabeled WO-1, matched WO-2"
+}

@@ -11,7 +11,25 @@ fn described(jumper: Jumper, status: Str) -> Text {
   "#{jumper.number} {status}: {label_text(jumper.label)} {jumper.ends}"
 }
 
+// Says why a jumper's class is in doubt, or was the technician's choice.
+pub fn remark(audit: Audit, id: Id<Jumper>) -> Text? {
+  if audit.disputed_record(id) is some(record) {
+    return "disputed, as it has the label of order {audit.record(record).order}"
+  }
+
+  if audit.jumper(id).trusts_label and audit.class_of(id) is :moved {
+    "reclassified by the technician"
+  } else {
+    none
+  }
+}
+
 fn jumper_line(audit: Audit, id: Id<Jumper>) -> Text {
+  line = class_line(audit, id)
+  "{line}; {remark(audit, id) else return line}"
+}
+
+fn class_line(audit: Audit, id: Id<Jumper>) -> Text {
   class = audit.class_of(id)
   line = described(audit.jumper(id), class.name)
   record = audit.record(audit.links.right_of(id) else return line)
@@ -53,6 +71,13 @@ pub fn change_lines(audit: Audit, change: Change) -> List<Text> {
   for id in change.others { lines.push("  now {jumper_line(audit, id)}") }
   for port, ids in conflicts_in(audit.walk) {
     if ids.has(change.subject) { lines.push("  {conflict_line(audit, port, ids)}") }
+  }
+
+  for id in [change.subject] + change.others {
+    if audit.walk.jumpers.has(id) and audit.disputed_record(id) is not none {
+      number = audit.jumper(id).number
+      lines.push("  To count #{number} as moved, type reclassify {number}.")
+    }
   }
 
   lines

@@ -6,7 +6,7 @@ import ./commands { Command, Refusal }
 import ./findings
 import ./report
 import ./room { Room }
-import ./walk { Step }
+import ./walk { NoSuchJumper, Step }
 import ./walk_folder { WalkFolder }
 
 pub type Ending = done | paused
@@ -33,21 +33,30 @@ pub fn Session.run(edit self) -> Ending {
 fn Session.converse(edit self) -> Ending {
   var input = io.stdin()
   while input.read_line() is some(line) {
-    ending = @respond(line) catch Refusal(refusal) {
-      say(["Refused: {refusal.reason}."])
-      continue
-    }
-
-    if ending is some(how) { return how }
+    if @answer(line) is some(ending) { return ending }
   }
 
   :paused
 }
 
 // Returns none if the walk goes on.
+fn Session.answer(edit self, line: [u8]) -> Ending? {
+  @respond(line) catch e {
+    reason = match e {
+      Refusal(refusal) => refusal.reason
+      NoSuchJumper(unknown) => unknown.message()
+      io.Error(failure) => fail failure
+    }
+
+    say(["Refused: {reason}."])
+    none
+  }
+}
+
 fn Session.respond(edit self, line: [u8]) -> Ending? {
   text = line.utf8() else fail Refusal { reason: "the line isn't UTF-8" }
   match commands.parse(text, @room) {
+    :step(:reclassify(number)) => @reclassify(number)
     :step(step) => @take_step(step)
     :list => say(report.found_lines(@audit) + [report.totals(@audit)])
     :missing => say(report.missing_lines(@audit) + [report.totals(@audit)])
@@ -65,11 +74,22 @@ fn Session.respond(edit self, line: [u8]) -> Ending? {
   none
 }
 
+// Tries the step on a copy first, and takes it only if it changes the jumper's class.
+fn Session.reclassify(edit self, number: Int) {
+  var trial = copy @audit
+  change = trial.apply(:reclassify(number))
+  if trial.class_of(change.subject) == @audit.class_of(change.subject) {
+    fail Refusal { reason: "#{number} isn't disputed" }
+  }
+
+  @take_step(:reclassify(number))
+}
+
 fn Session.take_step(edit self, step: Step) {
   // The technician gets an answer only once the step is saved.
   claim before say(_) { WalkFolder.save_step returned _ }
 
-  change = @audit.apply(step) catch e { fail Refusal { reason: e.message() } }
+  change = @audit.apply(step)
   @folder.save_step(commands.line_for(step))
   say(report.change_lines(@audit, change))
 }

@@ -2,8 +2,9 @@
 import idmap { Id, IdMap }
 import ./cabling { Ends, Label }
 
-// `number` is what the technician knows it by.
-pub data Jumper { number: Int, label: Label?, ends: Ends }
+// `number` is what the technician knows it by. `trusts_label` is set if they've ruled that it is
+// the connection that its label names, wherever its ends are.
+pub data Jumper { number: Int, label: Label?, ends: Ends, trusts_label: Bool = false }
 
 // Jumper number n has the id `typed[n - 1]`. The id of a removed jumper stays in that list and
 // finds nothing, so no number is used twice.
@@ -39,8 +40,19 @@ fn Walk.add(edit self, take label: Label?, take ends: Ends) -> Id<Jumper> {
   id
 }
 
+// A label is trusted on at most one jumper, so a new ruling replaces an earlier one.
+fn Walk.toggle_trust(edit self, id: Id<Jumper>) {
+  key = @jumpers.at(id).label?.key
+  for other in @in_order() {
+    edit jumper = @jumpers.at(other)
+    if jumper.label?.key == key {
+      jumper.trusts_label = other == id and not jumper.trusts_label
+    }
+  }
+}
+
 // A change that the technician makes to the walk.
-pub type Step = add(Label?, Ends) | remove(number: Int)
+pub type Step = add(Label?, Ends) | remove(number: Int) | reclassify(number: Int)
 
 // Returns the jumper that the step is about.
 pub fn Walk.apply(edit self, step: Step) -> Id<Jumper> {
@@ -49,6 +61,11 @@ pub fn Walk.apply(edit self, step: Step) -> Id<Jumper> {
     :remove(number) => {
       id = @numbered(number)
       _ = @jumpers.remove(id)
+      id
+    }
+    :reclassify(number) => {
+      id = @numbered(number)
+      @toggle_trust(id)
       id
     }
   }
