@@ -10,6 +10,8 @@ pub type Command = step(Step) | list | missing | help | done | quit | blank
 // Why a line wasn't accepted.
 pub data Refusal { reason: Text }
 
+pub const names: List<Text> = ["remove", "reclassify", "list", "missing", "done", "quit", "help"]
+
 pub const help = """
   LABEL PANEL:PORT PANEL:PORT  record a jumper, with - for the label if it has none
   remove N                     take back jumper number N
@@ -18,6 +20,7 @@ pub const help = """
   missing                      show the ordered connections that aren't found yet
   done                         end the walk, and save the findings
   quit                         pause the walk, to go on with it later
+  Tab completes a port's name.
   """
 
 // A jumper takes at least three words and a command fewer, so any word can be a label.

@@ -1,6 +1,7 @@
 // The command: reads the files that it's given, and reports what goes wrong.
 import cli
 import io
+import screen_io
 import system
 import ./audit { Audit }
 import ./commands
@@ -51,6 +52,8 @@ fn main() -> u8 {
     match e {
       Unusable(bad) => io.report(2, "cagewalk: {system.unquoted_line(bad.message)}")
       io.Error(failure) => io.report(2, "cagewalk: {failure}")
+      screen_io.Interrupted(_) => 3
+      else => io.report(2, "cagewalk: {e}")
     }
   }
 }

@@ -1,7 +1,7 @@
 // These tests run the real main on a simulated machine.
 import server/scenarios {
-  CommandResult, becomes_true, check_all_or_nothing, power_loss, set_disk_fault, read_file,
-  run_command, start_command, write_file,
+  CommandResult, HostProcess, becomes_true, check_all_or_nothing, power_loss, set_disk_fault,
+  read_file, run_command, start_command, write_file,
 }
 import ./samples { inventory_csv, panels_csv }
 
@@ -100,7 +100,7 @@ test "a walk can be open in only one run" with scenarios {
     expect becomes_true(1s, () => first.terminal_output().contains("ordered connections"))
     expect run_command(arguments, input: "done")
       == failure("the walk in walk is open in another run")
-    first.type_text("done\n")
+    first.type_text("done\r")
     expect first.wait_for_exit(1s) == 0
   })
 }
@@ -108,7 +108,7 @@ test "a walk can be open in only one run" with scenarios {
 test "a jumper that was answered survives a power cut" with scenarios {
   with_tool(() => {
     process = start_command(arguments, has_terminal: true)
-    process.type_text("X1 A:1 B:1\n")
+    process.type_text("X1 A:1 B:1\r")
     expect becomes_true(1s, () => process.terminal_output().contains("#1 matched"))
     power_loss()
     expect answers(["X2 A:2 B:2", "done"]) == """
@@ -198,5 +198,44 @@ test "only a disputed jumper can be reclassified" with scenarios {
       .contains("Refused: #{number} isn't disputed.")
     expect answers(["reclassify 4"], exit_code: 3).contains("Refused: there's no jumper #4.")
     expect read_file("walk/steps.txt") is some(steps) and not steps.contains("reclassify")
+  })
+}
+
+// Types the keys, and waits for the text to be among what's printed next.
+fn press(process: HostProcess, keys: Str, expected: Str) {
+  seen = process.terminal_output().size
+  process.type_text(keys)
+  expect becomes_true(1s, () => process.terminal_output()[seen..].contains(expected))
+}
+
+test "at a terminal, Tab completes ports, Ctrl-C drops a line and Ctrl-D pauses" with scenarios {
+  with_tool(() => {
+    process = start_command(arguments, has_terminal: true)
+    press(process, "X1 a\t1 b\t1\r", "#1 matched: X1 A:1 B:1")
+    press(process, "X2 A:2 B:2\u{3}", "To pause the walk, type quit.")
+    press(process, "\u{4}", "The walk is paused.")
+    expect process.wait_for_exit(1s) == 3
+    expect read_file("walk/steps.txt") == "X1 A:1 B:1\n"
+  })
+}
+
+test "pasted lines are separate jumpers" with scenarios {
+  with_tool(() => {
+    process = start_command(arguments, has_terminal: true)
+    press(process, "\u{1b}[200~X1 A:1 B:1\rX2 A:2 B:2\r\u{1b}[201~\r", "#2 matched")
+    expect read_file("walk/steps.txt") == "X1 A:1 B:1\nX2 A:2 B:2\n"
+  })
+}
+
+test "at a terminal, a jumper is reclassified only after a yes" with scenarios {
+  with_tool(() => {
+    _ = answers(["X2 A:1 B:1", "X1 A:2 B:2"], exit_code: 3)
+    process = start_command(arguments, has_terminal: true)
+    question = "Reclassify #1 as moved, and so #2 as moved?"
+    press(process, "reclassify 1\r", question)
+    press(process, each("n\r", "\r", "\u{3}"), "Nothing is changed.")
+    expect read_file("walk/steps.txt") == "X2 A:1 B:1\nX1 A:2 B:2\n"
+    press(process, "reclassify 1\r", question)
+    press(process, "y\r", "now #2 moved")
   })
 }

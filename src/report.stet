@@ -83,6 +83,14 @@ pub fn change_lines(audit: Audit, change: Change) -> List<Text> {
   lines
 }
 
+// `after` is the audit as it would be if the technician agreed.
+pub fn reclassify_question(after: Audit, change: Change) -> Text {
+  outcomes = ([change.subject] + change.others).map(
+    id => "#{after.jumper(id).number} as {after.class_of(id).name}"
+  )
+  "Reclassify {outcomes.join(", and so ")}?"
+}
+
 pub fn found_lines(audit: Audit) -> List<Text> {
   audit.walk.in_order().map(id => jumper_line(audit, id)) + conflict_lines(audit)
 }

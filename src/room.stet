@@ -3,17 +3,20 @@ import unicode
 import ./cabling { Ends, Port }
 import ./sheet { BadLine }
 
+// `panel` is the start of the port's full name, up to and including the colon.
+data Listing { panel: Text, port: Port }
+
 // Ports are found by the `unicode.name_key` of their full names.
-pub type Room { ports: Map<Text, Port> }
+pub type Room { ports: Map<Text, Listing> }
 
 // Reads a CSV file that has a row for each port.
 pub fn Room.read(text: Str) -> Room {
-  var ports = Map<Text, Port>()
+  var ports = Map<Text, Listing>()
   sheet.each_row(text, ["panel", "port"], (line, cells) => {
     name = full_name(cells[0], cells[1])
     key = unicode.name_key(name)
     if ports.has(key) { fail BadLine { line, problem: "{name} is listed twice" } }
-    ports[key] = name
+    ports[key] = Listing { panel: full_name(cells[0], ""), port: name }
   })
 
   Room { ports }
@@ -25,7 +28,21 @@ pub fn full_name(panel: Str, port: Str) -> Text { "{one_word(panel)}:{one_word(p
 fn one_word(name: Str) -> Text { unicode.words(name).join("_") }
 
 // Returns the port that has this full name, in either case.
-pub fn Room.find(self, name: Str) -> Port? { @ports.get(unicode.name_key(name)) }
+pub fn Room.find(self, name: Str) -> Port? { @ports.get(unicode.name_key(name))?.port }
+
+// Returns the ports whose names begin like this, or just their panels if there are several.
+pub fn Room.completions(self, typed: Str) -> List<Text> {
+  prefix = unicode.name_key(typed)
+  var panels = Set<Text>(), ports = List<Text>()
+  for key, listing in @ports {
+    if key.starts_with(prefix) {
+      _ = panels.add(listing.panel)
+      ports.push(listing.port)
+    }
+  }
+
+  if panels.size > 1 { panels.keys() } else { ports }
+}
 
 pub type BadEnds = unknown_port(Text) | same_port(Port)
 

@@ -22,3 +22,13 @@ test "a mistake is reported with its line" {
   expect problem_with("panel,port\nA,1\n\na,1\n") == "4: a:1 is listed twice"
   expect Room.read("panel,port\nA,1\nA\n") fails BadLine { line: 3, .. }
 }
+
+test "completion offers the panels, and then one panel's ports" {
+  room = Room.read("panel,port\nPP-A,1\nPP-A,2\nPP-A,10\nPP-B,1\nSW,Gi1\n")
+  expect room.completions("") == ["PP-A:", "PP-B:", "SW:"]
+  expect room.completions("pp") == ["PP-A:", "PP-B:"]
+  expect room.completions("pp-a") == ["PP-A:1", "PP-A:2", "PP-A:10"]
+  expect room.completions("pp-a:1") == ["PP-A:1", "PP-A:10"]
+  expect room.completions("s") == ["SW:Gi1"]
+  expect room.completions("x") == []
+}

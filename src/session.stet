@@ -1,9 +1,9 @@
 // The conversation with the technician.
-import io
 import printf
 import ./audit { Audit }
 import ./commands { Command, Refusal }
 import ./findings
+import ./keyboard { Keyboard }
 import ./report
 import ./room { Room }
 import ./walk { NoSuchJumper, Step }
@@ -11,10 +11,10 @@ import ./walk_folder { WalkFolder }
 
 pub type Ending = done | paused
 
-pub type Session { room: Room, audit: Audit, folder: WalkFolder }
+pub type Session { room: Room, audit: Audit, folder: WalkFolder, keyboard: Keyboard }
 
 pub fn Session.new(take room: Room, take audit: Audit, take folder: WalkFolder) -> Session {
-  Session { room, audit, folder }
+  Session { room, audit, folder, keyboard: Keyboard.new() }
 }
 
 pub fn Session.run(edit self) -> Ending {
@@ -31,8 +31,7 @@ pub fn Session.run(edit self) -> Ending {
 }
 
 fn Session.converse(edit self) -> Ending {
-  var input = io.stdin()
-  while input.read_line() is some(line) {
+  while @keyboard.next_line(@room) is some(line) {
     if @answer(line) is some(ending) { return ending }
   }
 
@@ -45,7 +44,7 @@ fn Session.answer(edit self, line: [u8]) -> Ending? {
     reason = match e {
       Refusal(refusal) => refusal.reason
       NoSuchJumper(unknown) => unknown.message()
-      io.Error(failure) => fail failure
+      else => fail e
     }
 
     say(["Refused: {reason}."])
@@ -74,7 +73,8 @@ fn Session.respond(edit self, line: [u8]) -> Ending? {
   none
 }
 
-// Tries the step on a copy first, and takes it only if it changes the jumper's class.
+// Tries the step on a copy first, and takes it only if it changes the jumper's class and the
+// technician agrees to what follows from it.
 fn Session.reclassify(edit self, number: Int) {
   var trial = copy @audit
   change = trial.apply(:reclassify(number))
@@ -82,7 +82,11 @@ fn Session.reclassify(edit self, number: Int) {
     fail Refusal { reason: "#{number} isn't disputed" }
   }
 
-  @take_step(:reclassify(number))
+  if @keyboard.confirm(report.reclassify_question(trial, change)) {
+    @take_step(:reclassify(number))
+  } else {
+    say(["Nothing is changed."])
+  }
 }
 
 fn Session.take_step(edit self, step: Step) {

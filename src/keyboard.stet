@@ -1,0 +1,58 @@
+// Where the technician's lines come from: a line editor at a terminal, or else plain input.
+import io
+import screen_io
+import terminal
+import extra/prompt
+import extra/term_ui as ui
+import ./commands
+import ./room { Room }
+
+// `pasted` holds the lines that were submitted together and haven't been returned yet.
+pub type Keyboard { editor: prompt.Input, pasted: Deque<Text> = Deque(), plain: io.Reader? }
+
+pub fn Keyboard.new() -> Keyboard {
+  plain: io.Reader? = if Terminal.is_terminal(:input) { none } else { io.stdin() }
+  Keyboard { editor: prompt.Input.new("> ", []), plain }
+}
+
+// Returns none when the input has ended.
+pub fn Keyboard.next_line(edit self, room: Room) -> List<u8>? {
+  loop {
+    if @pasted.pop_front() is some(line) { return copy line.bytes }
+    if edit @plain is some(reader) { return reader.read_line() }
+    typed = terminal.prompt(screen => with screen_io.ScreenIo = screen {
+      @editor.read(complete: before => complete(before, room))
+    }) catch terminal.NoTerminal(_) {
+      @plain = io.stdin()
+      continue
+    }
+
+    match typed {
+      :text(text) => for line in text.lines() { @pasted.push_back(line) }
+      :interrupted => Console.print("To pause the walk, type quit.")
+      :eof => return none
+    }
+  }
+}
+
+// Plain input is never asked, because its next line may be a jumper and not an answer.
+pub fn Keyboard.confirm(self, question: Str) -> Bool {
+  if @plain is not none { return true }
+  terminal.prompt(screen => with screen_io.ScreenIo = screen {
+    prompt.confirm(question, false) catch screen_io.Interrupted(_) { false }
+  })
+}
+
+// Completes a command in the first word, and a port in any other. Labels aren't completed, since
+// offering the ordered ones would hide a wrong one.
+fn complete(before: Str, room: Room) -> ui.Completions {
+  word = before.cut_last(' ').1 else before
+  start = before.size - word.size
+  candidates = if before[..start].is_blank() {
+    commands.names.filter(name => name.starts_with(word.lower_ascii()))
+  } else {
+    room.completions(word)
+  }
+
+  ui.Completions { start, candidates }
+}
