@@ -239,3 +239,16 @@ test "at a terminal, a jumper is reclassified only after a yes" with scenarios {
     press(process, "y\r", "now #2 moved")
   })
 }
+
+test "a refused line fails a piped run, but not one at a terminal" with scenarios {
+  with_tool(() => {
+    result = run_command(arguments, input: concat([[u8(0xff)], " A:1 B:1\nX2 A:2 B:2\ndone\n"]))
+    expect result.exit_code == 1 and result.stdout.contains("Refused: the line isn't UTF-8.")
+    expect result.stderr == "cagewalk: 1 line was refused, so the findings may be incomplete\n"
+
+    process = start_command(arguments, has_terminal: true)
+    press(process, "X1 A:1\r", "Refused")
+    press(process, "done\r", "The findings are saved")
+    expect process.wait_for_exit(1s) == 0
+  })
+}

@@ -11,7 +11,14 @@ import ./walk_folder { WalkFolder }
 
 pub type Ending = done | paused
 
-pub type Session { room: Room, audit: Audit, folder: WalkFolder, keyboard: Keyboard }
+// `refused` counts the lines that weren't accepted.
+pub type Session {
+  room: Room,
+  audit: Audit,
+  folder: WalkFolder,
+  keyboard: Keyboard,
+  pub readonly refused: Int = 0,
+}
 
 pub fn Session.new(take room: Room, take audit: Audit, take folder: WalkFolder) -> Session {
   Session { room, audit, folder, keyboard: Keyboard.new() }
@@ -47,6 +54,7 @@ fn Session.answer(edit self, line: [u8]) -> Ending? {
       else => fail e
     }
 
+    @refused += 1
     say(["Refused: {reason}."])
     none
   }
