@@ -20,3 +20,22 @@
    typed before or after it.
 6. Nobody is sent after a missing connection whose label or ends are on a jumper called unordered.
 7. A jumper that the tool has answered for is never lost, even if the power fails.
+
+## Other rules
+- A jumper is disputed if it has a record's label but wasn't matched to that record, and nobody
+  found that record exactly as ordered. Reclassifying it replaces any earlier ruling on that label.
+- A later step can change an earlier jumper's class, and the answer to that step says so.
+- A jumper that's typed twice counts as two, so both of its ports are in conflict until one is
+  removed. A removed jumper's number isn't used again.
+- Labels and port names are compared without regard to case. A label may have spaces, and a run of
+  them counts as one. A space in a panel's or a port's name is typed as `_`.
+- A jumper or a record is refused if it names a port that the room doesn't have, or the same port
+  at both ends. To record an unlisted port, pause the walk and add it to the panels.
+- The inventory is refused if a cell is blank, or two records have the same label or the same two
+  ends. Records may share an order, or one port. In both files, other columns are ignored.
+- A resumed walk is compared with the files as they are then.
+- An ended walk can be reopened. Its findings.csv stays as it was until the next `done`.
+- Only one run at a time can have a walk open.
+- If a step can't be saved, the program stops, and the steps before it are kept.
+- findings.csv is written for a spreadsheet, so a cell that one would run as a formula, or change
+  as a number, gets a `'` in front.
