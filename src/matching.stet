@@ -84,8 +84,6 @@ fn link_by(edit links: Links, inventory: Inventory, walk: Walk, evidence: Eviden
   ids = walk.in_order()
   for at, id in ids {
     invariant links.joins(walk.jumpers, inventory.records)
-    invariant keeps(old links, links)
-    invariant adds_only(old links, links, inventory, walk, evidence)
     invariant every done in ids[..at] { is_settled(links, inventory, walk, evidence, done) }
 
     if links.right_of(id) is not none { continue }
@@ -99,7 +97,8 @@ fn link_by(edit links: Links, inventory: Inventory, walk: Walk, evidence: Eviden
 pub fn link(inventory: Inventory, walk: Walk) -> Links {
   claim result.joins(walk.jumpers, inventory.records)
 
-  // Each record is matched to at most one jumper.
+  // Each record is matched to at most one jumper. That holds for any Pairs, and is claimed here in
+  // case Links becomes another type.
   claim every one: Id<Jumper> {
     every other: Id<Jumper> {
       if one != other and result.right_of(one) is some(record) { result.right_of(other) != record }
