@@ -6,6 +6,7 @@ pub type Port = Text
 
 // The two ports of a jumper. They're sorted, so it doesn't matter which end was read first.
 pub type Ends { pub readonly a: Port, pub readonly b: Port }
+  claim @a < @b
 
 // Returns none if the two are the same port.
 pub fn Ends.between(one: Str, other: Str) -> Ends? {
@@ -17,6 +18,16 @@ pub fn Ends.between(one: Str, other: Str) -> Ends? {
 }
 
 pub fn Ends.has(self, port: Str) -> Bool { @a == port or @b == port }
+
+// It doesn't matter which end is typed first.
+pub proof fn either_end_may_come_first(one: Str, other: Str) {
+  claim Ends.between(one, other) == Ends.between(other, one)
+}
+
+// Matching compares ends by `==`, which is true just when they're the same two ports.
+pub proof fn ends_are_equal_when_their_ports_are(found: Ends, ordered: Ends) {
+  claim (found == ordered) == (found.has(ordered.a) and found.has(ordered.b))
+}
 
 Ends is Shown {
   fn text(self) -> Text { "{@a} {@b}" }

@@ -18,6 +18,7 @@ test "commands are read in either case" {
 test "any other line is refused" {
   room = sample_room()
   expect parse("X1 A:1 B:9", room) fails Refusal { reason: "the room has no port B:9" }
+  expect parse("X1 B:9 A:1", room) fails Refusal { reason: "the room has no port B:9" }
   expect parse("X1 A:1 a:1", room) fails Refusal { reason: "both ends are A:1" }
   expect parse(each("A:1 B:1", "done now", "remove", "remove x", "X1"), room) fails Refusal { .. }
 }

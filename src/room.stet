@@ -55,7 +55,21 @@ pub fn BadEnds.message(self) -> Text {
 
 // Returns the ends that have these full names.
 pub fn Room.ends(self, one: Str, other: Str) -> Ends {
+  // Any two different ports of the room are accepted, and they are the ends.
+  claim if @find(one) is some(one_port)
+      and @find(other) is some(other_port)
+      and one_port != other_port {
+    succeeds and result.has(one_port) and result.has(other_port)
+  } else {
+    fails
+  }
+
   first = @find(one) else fail BadEnds.unknown_port(one)
   second = @find(other) else fail BadEnds.unknown_port(other)
   Ends.between(first, second) else fail BadEnds.same_port(first)
+}
+
+// Two names that are accepted in one order are accepted in the other, as the same ends.
+pub proof fn either_name_may_come_first(room: Room, one: Str, other: Str) {
+  claim if room.ends(one, other) returns ends { room.ends(other, one) == ends }
 }
