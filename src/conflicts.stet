@@ -44,6 +44,9 @@ pub fn conflicts_in(walk: Walk) -> Claimants {
     }
   }
 
+  // A conflict takes at least two jumpers, and none is in conflict with itself.
+  claim every _, jumpers in result { jumpers.size >= 2 and jumpers.all_distinct(id => id) }
+
   var claimants: Claimants = Map()
   ids = walk.in_order()
   for at, id in ids {
@@ -52,6 +55,8 @@ pub fn conflicts_in(walk: Walk) -> Claimants {
         lists(claimants, port, other) == (ids[..at].has(other) and is_at(walk, other, port))
       }
     }
+
+    invariant every _, jumpers in claimants { jumpers.all_distinct(each => each) }
 
     ends = walk.jumpers.at(id).ends
     add_claimant(edit claimants, ends.a, id)

@@ -167,5 +167,7 @@ pub fn missing(inventory: Inventory, links: Links) -> List<Id<Record>> {
       == (inventory.records.has(id) and every jumper: Id<Jumper> { links.right_of(jumper) != id })
   }
 
+  claim result.all_distinct(id => id)
+
   inventory.records.ids().filter(id => links.left_of(id) is none)
 }

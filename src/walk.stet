@@ -6,11 +6,21 @@ import ./cabling { Ends, Label }
 // the connection that its label names, wherever its ends are.
 pub data Jumper { number: Int, label: Label?, ends: Ends, trusts_label: Bool = false }
 
-// Jumper number n has the id `typed[n - 1]`. The id of a removed jumper stays in that list and
-// finds nothing, so no number is used twice.
-pub type Walk { pub readonly jumpers: IdMap<Jumper> = IdMap.new(), typed: List<Id<Jumper>> = [] }
+// `typed` has the jumpers' ids in the order that they were typed. `last_number` never goes down, so
+// no number is used twice.
+pub type Walk {
+  pub readonly jumpers: IdMap<Jumper> = IdMap.new(),
+  pub readonly last_number: Int = 0,
+  typed: List<Id<Jumper>> = [],
+}
+  claim every id in @typed { @jumpers.has(id) and @jumpers.at(id).number <= @last_number }
   claim every id: Id<Jumper> {
     if @jumpers.has(id) { @typed.has(id) }
+  }
+  claim every later in 0..@typed.size {
+    every earlier in 0..later {
+      @jumpers.at(@typed[earlier]).number < @jumpers.at(@typed[later]).number
+    }
   }
 
 pub fn Walk.new() -> Walk { Walk {} }
@@ -19,7 +29,15 @@ pub fn Walk.new() -> Walk { Walk {} }
 pub fn Walk.in_order(self) -> List<Id<Jumper>> {
   claim every id: Id<Jumper> { result.has(id) == @jumpers.has(id) }
 
-  @typed.filter(id => @jumpers.has(id))
+  // Each is listed once, and no two have the same number.
+  claim result.all_distinct(id => id)
+  claim every later in 0..result.size {
+    every earlier in 0..later {
+      @jumpers.at(result[earlier]).number < @jumpers.at(result[later]).number
+    }
+  }
+
+  @typed
 }
 
 pub data NoSuchJumper { number: Int }
@@ -27,15 +45,20 @@ pub data NoSuchJumper { number: Int }
 pub fn NoSuchJumper.message(self) -> Text { "there's no jumper #{@number}" }
 
 pub fn Walk.numbered(self, number: Int) -> Id<Jumper> {
-  if not 1 <= number <= @typed.size or not @jumpers.has(@typed[number - 1]) {
-    fail NoSuchJumper { number }
+  claim if succeeds {
+    @jumpers.has(result) and @jumpers.at(result).number == number
   }
 
-  @typed[number - 1]
+  claim every id: Id<Jumper> {
+    if @jumpers.has(id) and @jumpers.at(id).number == number { succeeds and result == id }
+  }
+
+  @typed.first_where(id => @jumpers.at(id).number == number) else fail NoSuchJumper { number }
 }
 
 fn Walk.add(edit self, take label: Label?, take ends: Ends) -> Id<Jumper> {
-  id = @jumpers.add(Jumper { number: @typed.size + 1, label, ends })
+  @last_number += 1
+  id = @jumpers.add(Jumper { number: @last_number, label, ends })
   @typed.push(id)
   id
 }
@@ -60,6 +83,7 @@ pub fn Walk.apply(edit self, step: Step) -> Id<Jumper> {
     :add(label, ends) => @add(label, ends)
     :remove(number) => {
       id = @numbered(number)
+      @typed.remove(@typed.find(id) else panic("every jumper is in typed"))
       _ = @jumpers.remove(id)
       id
     }
