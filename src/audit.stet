@@ -1,8 +1,8 @@
 // A walk, together with how it compares with the inventory.
 import idmap { Id }
 import ./inventory { Inventory, Record }
-import ./matching { Class, Links }
-import ./walk { Jumper, Step, Walk }
+import ./matching { Class, Links, is_exact, shares_label }
+import ./walk { Jumper, Step, Walk, is_step }
 
 pub type Audit {
   pub readonly inventory: Inventory,
@@ -10,6 +10,10 @@ pub type Audit {
   pub readonly links: Links,
 }
   claim identical(@links, matching.link(@inventory, @walk))
+  claim @links.joins(@walk.jumpers, @inventory.records)
+  claim matching.links_fit(@inventory, @walk, @links)
+  claim matching.exact_jumpers_win(@inventory, @walk, @links)
+  claim matching.leaves_no_pair(@inventory, @walk, @links)
 
 pub fn Audit.new(take inventory: Inventory, take walk: Walk) -> Audit {
   links = matching.link(inventory, walk)
@@ -21,6 +25,20 @@ pub fn Audit.jumper(self, id: Id<Jumper>) -> read Jumper { @walk.jumpers.at(id) 
 pub fn Audit.record(self, id: Id<Record>) -> read Record { @inventory.records.at(id) }
 
 pub fn Audit.class_of(self, id: Id<Jumper>) -> Class {
+  // The class is true of the jumper and its record.
+  claim if @links.right_of(id) is some(record) {
+    has_ends = @jumper(id).ends == @record(record).ends
+    has_label = shares_label(@jumper(id), @record(record))
+    match result {
+      :matched => has_ends and has_label
+      :mislabeled => has_ends and not has_label
+      :moved => has_label and not has_ends
+      :unordered => false
+    }
+  } else {
+    result == :unordered
+  }
+
   matching.class_of(@inventory, @walk, @links, id)
 }
 
@@ -29,6 +47,16 @@ pub fn Audit.missing(self) -> List<Id<Record>> { matching.missing(@inventory, @l
 // A jumper is disputed if it could be a record's, moved, but wasn't counted so. Returns that
 // record. Finding the record just as it was ordered settles the dispute.
 pub fn Audit.disputed_record(self, id: Id<Jumper>) -> Id<Record>? {
+  claim every ordered: Id<Record> {
+    (result == ordered)
+      == (@inventory.records.has(ordered)
+        and shares_label(@jumper(id), @record(ordered))
+        and @links.right_of(id) != ordered
+        and every other: Id<Jumper> {
+          not (@walk.jumpers.has(other) and is_exact(@jumper(other), @record(ordered)))
+        })
+  }
+
   record = try @inventory.with_label(try @jumper(id).label)
   holder = @links.left_of(record) else return record
   if holder == id or @class_of(holder) is :matched { none } else { record }
@@ -39,6 +67,28 @@ pub fn Audit.disputed_record(self, id: Id<Jumper>) -> Id<Record>? {
 pub data Change { subject: Id<Jumper>, removed: Jumper?, others: List<Id<Jumper>> }
 
 pub fn Audit.apply(edit self, step: Step) -> Change {
+  claim identical(@inventory, old @inventory)
+  claim if succeeds {
+    is_step(old @walk, @walk, step, result.subject)
+  } else {
+    identical(self, old self)
+  }
+
+  claim if succeeds {
+    (result.removed is none) == @walk.jumpers.has(result.subject)
+  }
+
+  // No other jumper changes class unless it's among the others.
+  claim if succeeds {
+    every id: Id<Jumper> {
+      if @walk.jumpers.has(id)
+          and id != result.subject
+          and @class_of(id) != (old self).class_of(id) {
+        result.others.has(id)
+      }
+    }
+  }
+
   removed: Jumper? = if step is :remove(number) { @jumper(@walk.numbered(number)) } else { none }
   subject = @walk.apply(step)
   before = replace(edit @links, matching.link(@inventory, @walk))

@@ -6,11 +6,11 @@ import ./walk { Jumper, Walk }
 pub type Links = Pairs<Jumper, Record>
 pub type Class = matched | mislabeled | moved | unordered
 
-spec fn shares_label(jumper: Jumper, record: Record) -> Bool {
+pub spec fn shares_label(jumper: Jumper, record: Record) -> Bool {
   jumper.label is some(label) and label.key == record.label.key
 }
 
-spec fn is_exact(jumper: Jumper, record: Record) -> Bool {
+pub spec fn is_exact(jumper: Jumper, record: Record) -> Bool {
   jumper.ends == record.ends and shares_label(jumper, record)
 }
 
@@ -92,6 +92,42 @@ fn link_by(edit links: Links, inventory: Inventory, walk: Walk, evidence: Eviden
   }
 }
 
+// A jumper's record has its label or its ends.
+pub spec fn links_fit(inventory: Inventory, walk: Walk, links: Links) -> Bool {
+  every id: Id<Jumper> {
+    if links.right_of(id) is some(record) {
+      fits(walk.jumpers.at(id), inventory.records.at(record))
+    }
+  }
+}
+
+// A connection that was found as it was ordered is matched to a jumper that's just as ordered.
+pub spec fn exact_jumpers_win(inventory: Inventory, walk: Walk, links: Links) -> Bool {
+  every id: Id<Jumper> {
+    every record: Id<Record> {
+      if walk.jumpers.has(id)
+          and inventory.records.has(record)
+          and is_exact(walk.jumpers.at(id), inventory.records.at(record)) {
+        links.left_of(record) is some(holder)
+          and is_exact(walk.jumpers.at(holder), inventory.records.at(record))
+      }
+    }
+  }
+}
+
+// No unordered jumper has the label or the ends of a missing record.
+pub spec fn leaves_no_pair(inventory: Inventory, walk: Walk, links: Links) -> Bool {
+  every id: Id<Jumper> {
+    every record: Id<Record> {
+      if walk.jumpers.has(id)
+          and inventory.records.has(record)
+          and fits(walk.jumpers.at(id), inventory.records.at(record)) {
+        links.right_of(id) is not none or links.left_of(record) is not none
+      }
+    }
+  }
+}
+
 // The whole walk is matched afresh each time, since a later jumper may have a better claim to a
 // record than an earlier one.
 pub fn link(inventory: Inventory, walk: Walk) -> Links {
@@ -105,35 +141,9 @@ pub fn link(inventory: Inventory, walk: Walk) -> Links {
     }
   }
 
-  // A jumper's record has its label or its ends.
-  claim every id: Id<Jumper> {
-    if result.right_of(id) is some(record) {
-      fits(walk.jumpers.at(id), inventory.records.at(record))
-    }
-  }
-
-  // A connection that was found as it was ordered is matched to a jumper that's just as ordered.
-  claim every id: Id<Jumper> {
-    every record: Id<Record> {
-      if walk.jumpers.has(id)
-          and inventory.records.has(record)
-          and is_exact(walk.jumpers.at(id), inventory.records.at(record)) {
-        result.left_of(record) is some(holder)
-          and is_exact(walk.jumpers.at(holder), inventory.records.at(record))
-      }
-    }
-  }
-
-  // No unordered jumper has the label or the ends of a missing record.
-  claim every id: Id<Jumper> {
-    every record: Id<Record> {
-      if walk.jumpers.has(id)
-          and inventory.records.has(record)
-          and fits(walk.jumpers.at(id), inventory.records.at(record)) {
-        result.right_of(id) is not none or result.left_of(record) is not none
-      }
-    }
-  }
+  claim links_fit(inventory, walk, result)
+  claim exact_jumpers_win(inventory, walk, result)
+  claim leaves_no_pair(inventory, walk, result)
 
   var links: Links = Pairs.new()
   link_by(edit links, inventory, walk, :label_and_ends)

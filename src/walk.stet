@@ -65,6 +65,9 @@ fn Walk.add(edit self, take label: Label?, take ends: Ends) -> Id<Jumper> {
 
 // A label is trusted on at most one jumper, so a new ruling replaces an earlier one.
 fn Walk.toggle_trust(edit self, id: Id<Jumper>) {
+  claim every each: Id<Jumper> { is_unchanged(old self, self, each) }
+  claim @last_number == old @last_number
+
   key = @jumpers.at(id).label?.key
   for other in @in_order() {
     edit jumper = @jumpers.at(other)
@@ -77,8 +80,39 @@ fn Walk.toggle_trust(edit self, id: Id<Jumper>) {
 // A change that the technician makes to the walk.
 pub type Step = add(Label?, Ends) | remove(number: Int) | reclassify(number: Int)
 
+// Both walks have this jumper, with the same number, label and ends, or neither has it.
+pub spec fn is_unchanged(before: Walk, after: Walk, id: Id<Jumper>) -> Bool {
+  if before.jumpers.get(id) is some(was) {
+    after.jumpers.get(id) is some(now)
+      and now.number == was.number
+      and now.label == was.label
+      and now.ends == was.ends
+  } else {
+    not after.jumpers.has(id)
+  }
+}
+
+// The step did what was asked to its subject, and no other jumper was added, lost or altered.
+pub spec fn is_step(before: Walk, after: Walk, step: Step, subject: Id<Jumper>) -> Bool {
+  others_stay = every id: Id<Jumper> { id == subject or is_unchanged(before, after, id) }
+  others_stay and match step {
+    :add(label, ends) => not before.jumpers.has(subject)
+      and after.last_number == before.last_number + 1
+      and after.jumpers.get(subject) == Jumper { number: after.last_number, label, ends }
+    :remove(number) => before.jumpers.get(subject)?.number == number
+      and not after.jumpers.has(subject)
+      and after.last_number == before.last_number
+    :reclassify(number) => before.jumpers.get(subject)?.number == number
+      and is_unchanged(before, after, subject)
+      and after.last_number == before.last_number
+  }
+}
+
 // Returns the jumper that the step is about.
 pub fn Walk.apply(edit self, step: Step) -> Id<Jumper> {
+  claim if succeeds { is_step(old self, self, step, result) } else { identical(self, old self) }
+  claim if step is :add(_, _) { succeeds }
+
   match step {
     :add(label, ends) => @add(label, ends)
     :remove(number) => {
