@@ -6,12 +6,17 @@ import ./walk { Jumper, Walk }
 // For each port, the jumpers that have an end there, in the order that they were typed.
 pub type Claimants = Map<Port, List<Id<Jumper>>>
 
-spec fn lists(claimants: Claimants, port: Port, id: Id<Jumper>) -> Bool {
+pub spec fn lists(claimants: Claimants, port: Port, id: Id<Jumper>) -> Bool {
   claimants.get(port) is some(ids) and ids.has(id)
 }
 
-spec fn is_at(walk: Walk, id: Id<Jumper>, port: Port) -> Bool {
+pub spec fn is_at(walk: Walk, id: Id<Jumper>, port: Port) -> Bool {
   walk.jumpers.has(id) and walk.jumpers.at(id).ends.has(port)
+}
+
+// This jumper and another both have an end in the port.
+pub spec fn is_contested(walk: Walk, id: Id<Jumper>, port: Port) -> Bool {
+  is_at(walk, id, port) and any other: Id<Jumper> { other != id and is_at(walk, other, port) }
 }
 
 fn add_claimant(edit claimants: Claimants, port: Port, id: Id<Jumper>) {

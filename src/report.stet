@@ -2,10 +2,53 @@
 import idmap { Id }
 import ./audit { Audit, Change }
 import ./cabling { Port, label_text }
-import ./conflicts { conflicts_in }
+import ./conflicts { conflicts_in, is_contested }
 import ./inventory { Record }
 import ./matching { Class }
 import ./walk { Jumper }
+
+// The claims spell out how a line begins, so that they don't rest on the code that writes it.
+spec fn gives_class(line: [u8], prefix: Str, audit: Audit, id: Id<Jumper>) -> Bool {
+  audit.walk.jumpers.has(id)
+    and line.starts_with("{prefix}#{audit.jumper(id).number} {audit.class_of(id).name}: ")
+}
+
+spec fn reports_conflict(line: [u8], prefix: Str, port: Port) -> Bool {
+  line.starts_with("{prefix}CONFLICT: {port} is claimed by ")
+}
+
+// Every port that two jumpers claim has a line.
+pub spec fn reports_conflicts(lines: [Text], audit: Audit) -> Bool {
+  every port: Port {
+    every id: Id<Jumper> {
+      if is_contested(audit.walk, id, port) {
+        any line in lines { reports_conflict(line, "", port) }
+      }
+    }
+  }
+}
+
+// Every port that this jumper shares has a line.
+spec fn reports_own_conflicts(lines: [Text], audit: Audit, id: Id<Jumper>) -> Bool {
+  every port: Port {
+    if is_contested(audit.walk, id, port) {
+      any line in lines { reports_conflict(line, "  ", port) }
+    }
+  }
+}
+
+// The first lines are one for each missing record, and no other says "missing".
+pub spec fn reports_missing(lines: [Text], audit: Audit) -> Bool {
+  missing = audit.missing()
+  missing.size <= lines.size and every at, line in lines {
+    if at < missing.size {
+      record = audit.record(missing[at])
+      line.starts_with("missing: {record.label.text} {record.ends.a} {record.ends.b} ")
+    } else {
+      not line.starts_with("missing")
+    }
+  }
+}
 
 fn described(jumper: Jumper, status: Str) -> Text {
   "#{jumper.number} {status}: {label_text(jumper.label)} {jumper.ends}"
@@ -25,6 +68,8 @@ pub fn remark(audit: Audit, id: Id<Jumper>) -> Text? {
 }
 
 fn jumper_line(audit: Audit, id: Id<Jumper>) -> Text {
+  claim gives_class(result, "", audit, id)
+
   line = class_line(audit, id)
   "{line}; {remark(audit, id) else return line}"
 }
@@ -56,31 +101,47 @@ fn conflict_line(audit: Audit, port: Port, ids: [Id<Jumper>]) -> Text {
 }
 
 fn conflict_lines(audit: Audit) -> List<Text> {
+  claim reports_conflicts(result, audit)
+
   conflicts_in(audit.walk).map((port, ids) => conflict_line(audit, port, ids))
+}
+
+// The conflicts that this jumper is in, as lines of an answer.
+fn own_conflict_lines(audit: Audit, id: Id<Jumper>) -> List<Text> {
+  claim reports_own_conflicts(result, audit, id)
+
+  var conflicts = conflicts_in(audit.walk)
+  conflicts.retain((_, ids) => ids.has(id))
+  conflicts.map((port, ids) => "  {conflict_line(audit, port, ids)}")
+}
+
+fn dispute_hint(audit: Audit, id: Id<Jumper>) -> Text? {
+  if not audit.walk.jumpers.has(id) or audit.disputed_record(id) is none { return none }
+  number = audit.jumper(id).number
+  "  To count #{number} as moved, type reclassify {number}."
 }
 
 // The answer to a step.
 pub fn change_lines(audit: Audit, change: Change) -> List<Text> {
+  claim if change.removed is none {
+    result.size > 0 and gives_class(result[0], "", audit, change.subject)
+  }
+
+  claim every at, id in change.others {
+    at + 1 < result.size and gives_class(result[at + 1], "  now ", audit, id)
+  }
+
+  claim reports_own_conflicts(result, audit, change.subject)
+
   first = if change.removed is some(jumper) {
     described(jumper, "removed")
   } else {
     jumper_line(audit, change.subject)
   }
 
-  var lines: List<Text> = [first]
-  for id in change.others { lines.push("  now {jumper_line(audit, id)}") }
-  for port, ids in conflicts_in(audit.walk) {
-    if ids.has(change.subject) { lines.push("  {conflict_line(audit, port, ids)}") }
-  }
-
-  for id in [change.subject] + change.others {
-    if audit.walk.jumpers.has(id) and audit.disputed_record(id) is not none {
-      number = audit.jumper(id).number
-      lines.push("  To count #{number} as moved, type reclassify {number}.")
-    }
-  }
-
-  lines
+  changed = change.others.map(id => "  now {jumper_line(audit, id)}")
+  hints = ([change.subject] + change.others).filter_map(id => dispute_hint(audit, id))
+  [first] + changed + own_conflict_lines(audit, change.subject) + hints
 }
 
 // `after` is the audit as it would be if the technician agreed.
@@ -92,6 +153,8 @@ pub fn reclassify_question(after: Audit, change: Change) -> Text {
 }
 
 pub fn found_lines(audit: Audit) -> List<Text> {
+  claim reports_conflicts(result, audit)
+
   audit.walk.in_order().map(id => jumper_line(audit, id)) + conflict_lines(audit)
 }
 
@@ -100,6 +163,8 @@ pub fn missing_lines(audit: Audit) -> List<Text> {
 }
 
 pub fn totals(audit: Audit) -> Text {
+  claim not result.starts_with("missing")
+
   classes = audit.walk.in_order().map(id => audit.class_of(id))
   counts = Class.all.map(class => "{classes.count(each => each == class)} {class.name}")
   in_conflict = conflicts_in(audit.walk).size.with_noun("port", "ports")
@@ -108,5 +173,9 @@ pub fn totals(audit: Audit) -> Text {
 
 // What's printed when the walk ends.
 pub fn closing_lines(audit: Audit) -> List<Text> {
+  claim reports_conflicts(result, audit)
+
+  claim reports_missing(result, audit)
+
   missing_lines(audit) + conflict_lines(audit) + [totals(audit)]
 }
