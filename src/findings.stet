@@ -2,8 +2,8 @@
 import csv
 import idmap { Id }
 import ./audit { Audit }
-import ./cabling { label_text }
-import ./conflicts { Claimants, conflicts_in }
+import ./cabling { Port, label_text }
+import ./conflicts { Claimants, conflicts_in, is_contested }
 import ./inventory { Record }
 import ./report
 import ./walk { Jumper }
@@ -24,6 +24,28 @@ data Row {
 
 Row is csv.Csv
 
+spec fn gives_record(row: Row, record: Record) -> Bool {
+  row.order == record.order
+    and row.ordered_label == record.label.text
+    and row.ordered_a == record.ends.a
+    and row.ordered_b == record.ends.b
+}
+
+// The row has the jumper as it was typed, its class, and its record if it has one.
+spec fn gives_jumper(row: Row, audit: Audit, id: Id<Jumper>) -> Bool {
+  jumper = audit.jumper(id)
+  row.finding == audit.class_of(id).name
+    and row.jumper == jumper.number
+    and row.found_label == (jumper.label?.text else "-")
+    and row.found_a == jumper.ends.a
+    and row.found_b == jumper.ends.b
+    and if audit.links.right_of(id) is some(record) {
+      gives_record(row, audit.record(record))
+    } else {
+      row.order == ""
+    }
+}
+
 fn Row.with_record(take self, record: Record) -> Row {
   Row {
     ..self,
@@ -36,6 +58,8 @@ fn Row.with_record(take self, record: Record) -> Row {
 
 // A jumper's own row names its conflicts, so that one that matched isn't filtered out unseen.
 fn jumper_row(audit: Audit, id: Id<Jumper>, conflicts: Claimants) -> Row {
+  claim gives_jumper(result, audit, id)
+
   jumper = audit.jumper(id)
   row = Row {
     finding: audit.class_of(id).name,
@@ -52,6 +76,27 @@ fn jumper_row(audit: Audit, id: Id<Jumper>, conflicts: Claimants) -> Row {
 
 // There's a row for each jumper, then for each missing record, and then for each port in conflict.
 fn rows(audit: Audit) -> List<Row> {
+  spec jumpers = audit.walk.in_order()
+  spec records = audit.missing()
+  claim result.size >= jumpers.size + records.size
+  claim every at, row in result {
+    if at < jumpers.size {
+      gives_jumper(row, audit, jumpers[at])
+    } else if at < jumpers.size + records.size {
+      row.finding == "missing" and gives_record(row, audit.record(records[at - jumpers.size]))
+    } else {
+      row.finding == "conflict"
+    }
+  }
+
+  claim every port: Port {
+    every id: Id<Jumper> {
+      if is_contested(audit.walk, id, port) {
+        any row in result { row.finding == "conflict" and row.ports_in_conflict == port }
+      }
+    }
+  }
+
   conflicts = conflicts_in(audit.walk)
   found = audit.walk.in_order().map(id => jumper_row(audit, id, conflicts))
   missing = audit.missing().map(id => Row { finding: "missing" }.with_record(audit.record(id)))
