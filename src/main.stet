@@ -6,6 +6,7 @@ import system
 import ./audit { Audit }
 import ./commands
 import ./inventory { Inventory }
+import ./report
 import ./room { Room }
 import ./session { Session }
 import ./sheet { BadLine }
@@ -21,6 +22,18 @@ data Options {
 }
 
 Options is cli.Cli { panels as "PANELS", inventory as "INVENTORY", walk as "WALK" }
+
+// Nothing else writes, renames or removes a file, or answers for a step.
+claim never uses files except [
+  files.read,
+  io.make_folders,
+  io.lock,
+  WalkFolder.save_step,
+  WalkFolder.save_findings,
+]
+
+claim never uses WalkFolder.save_step except [session.Session.take_step]
+claim never uses report.change_lines except [session.Session.take_step]
 
 // Adds the file's name to a failure to parse it.
 fn in_file<T: Owned>(path: Path, parse: fn() -> T fails BadLine) -> T {

@@ -7,7 +7,7 @@ import ./keyboard { Keyboard }
 import ./report
 import ./room { Room }
 import ./walk { NoSuchJumper, Step }
-import ./walk_folder { WalkFolder }
+import ./walk_folder { WalkFolder, adds_line }
 
 pub type Ending = done | paused
 
@@ -61,6 +61,13 @@ fn Session.answer(edit self, line: [u8]) -> Ending? {
 }
 
 fn Session.respond(edit self, line: [u8]) -> Ending? {
+  // Nothing but a step changes the walk, and a line is at most one step.
+  claim if Session.take_step never called {
+    identical(@audit, old @audit) and @folder.steps == old @folder.steps
+  }
+
+  claim Session.take_step.calls.size <= 1
+
   text = line.utf8() else fail Refusal { reason: "the line isn't UTF-8" }
   match commands.parse(text, @room) {
     :step(:reclassify(number)) => @reclassify(number)
@@ -99,7 +106,13 @@ fn Session.reclassify(edit self, number: Int) {
 
 fn Session.take_step(edit self, step: Step) {
   // The technician gets an answer only once the step is saved.
-  claim before say(_) { WalkFolder.save_step returned _ }
+  claim before say(_) {
+    WalkFolder.save_step(line: commands.line_for(step)) returned _
+  }
+
+  claim if succeeds {
+    adds_line(old @folder.steps, @folder.steps, commands.line_for(step))
+  }
 
   change = @audit.apply(step)
   @folder.save_step(commands.line_for(step))

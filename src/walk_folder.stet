@@ -4,12 +4,20 @@ import io
 // Holds the folder's lock, so that two runs can't save over each other. `steps` is the text of
 // steps.txt, which has a line for each step of the walk.
 pub type WalkFolder { path: Path, lock: io.Lock, pub readonly steps: Text = "" }
+  claim every method { @steps.starts_with(old @steps) and @path == old @path }
 
 // Why the program can't go on with the files that it was given.
 pub data Unusable { message: Text }
 
 // Creates the folder if it's missing. `inputs` are the files that mustn't be saved over.
 pub fn WalkFolder.open(take path: Path, inputs: [Path]) -> WalkFolder {
+  // A walk starts empty only if it has no steps.txt, since the next save replaces that file.
+  claim if succeeds {
+    (any io.read_text(from, _) returned text {
+      from == result.steps_path() and text == result.steps
+    }) or (result.steps == "" and io.read_text failed io.Error { reason: :missing, .. })
+  }
+
   io.make_folders(path)
   lock = io.lock("{path}/", 0s) catch io.Error { reason: :busy, .. } {
     fail Unusable { message: "the walk in {path} is open in another run" }
@@ -28,10 +36,23 @@ pub fn WalkFolder.open(take path: Path, inputs: [Path]) -> WalkFolder {
 
 pub fn WalkFolder.steps_path(self) -> Path { "{@path}/steps.txt" }
 
+// `after` is all of `before`, and then this as a line of its own.
+pub spec fn adds_line(before: [u8], after: [u8], line: [u8]) -> Bool {
+  if before.size == 0 or before.last() == '\n' {
+    after == before + line + ['\n']
+  } else {
+    after == before + ['\n'] + line + ['\n']
+  }
+}
+
 // The file is replaced and not appended to, because a crash could cut an appended line short, and
 // turn port 12 into port 1.
 pub fn WalkFolder.save_step(edit self, line: Str) {
+  claim adds_line(old @steps, @steps, line)
   claim if succeeds { io.save returned _ }
+  claim before io.save(path, saved, durable) {
+    path == (old self).steps_path() and adds_line(old @steps, saved, line) and durable
+  }
 
   if not @steps.is_empty() and not @steps.ends_with("\n") { @steps.add("\n") }
   @steps.add("{line}\n")
@@ -40,4 +61,11 @@ pub fn WalkFolder.save_step(edit self, line: Str) {
 
 pub fn WalkFolder.findings_path(self) -> Path { "{@path}/findings.csv" }
 
-pub fn WalkFolder.save_findings(self, sheet: Str) { io.save(@findings_path(), sheet) }
+pub fn WalkFolder.save_findings(self, sheet: Str) {
+  claim if succeeds { io.save returned _ }
+  claim before io.save(path, saved, durable) {
+    path == @findings_path() and saved == sheet and durable
+  }
+
+  io.save(@findings_path(), sheet)
+}
