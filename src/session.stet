@@ -6,7 +6,7 @@ import ./findings
 import ./keyboard { Keyboard }
 import ./report
 import ./room { Room }
-import ./walk { NoSuchJumper, Step }
+import ./walk { NoSuchJumper, Step, is_step }
 import ./walk_folder { WalkFolder, adds_line }
 
 pub type Ending = done | paused
@@ -67,6 +67,7 @@ fn Session.respond(edit self, line: [u8]) -> Ending? {
   }
 
   claim Session.take_step.calls.size <= 1
+  claim if succeeds and result == :done { Session.finish returned _ }
 
   text = line.utf8() else fail Refusal { reason: "the line isn't UTF-8" }
   match commands.parse(text, @room) {
@@ -78,14 +79,26 @@ fn Session.respond(edit self, line: [u8]) -> Ending? {
     :blank => {}
     :quit => return :paused
     :done => {
-      say(report.closing_lines(@audit))
-      @folder.save_findings(findings.to_csv(@audit))
-      say(["The findings are saved in {@folder.findings_path()}."])
+      @finish()
       return :done
     }
   }
 
   none
+}
+
+fn Session.finish(self) {
+  claim any say(lines) returned _ {
+    report.reports_conflicts(lines, @audit) and report.reports_missing(lines, @audit)
+  }
+
+  claim if succeeds {
+    WalkFolder.save_findings(sheet: findings.to_csv(@audit)) returned _
+  }
+
+  say(report.closing_lines(@audit))
+  @folder.save_findings(findings.to_csv(@audit))
+  say(["The findings are saved in {@folder.findings_path()}."])
 }
 
 // Tries the step on a copy first, and takes it only if it changes the jumper's class and the
@@ -114,6 +127,15 @@ fn Session.take_step(edit self, step: Step) {
     adds_line(old @folder.steps, @folder.steps, commands.line_for(step))
   }
 
+  // The answer is about this step, and about the walk as it is afterward.
+  claim if succeeds {
+    any Audit.apply(_, taken) returned made {
+      taken == step
+        and is_step(old @audit.walk, @audit.walk, step, made.subject)
+        and say(report.change_lines(@audit, made)) returned _
+    }
+  }
+
   change = @audit.apply(step)
   @folder.save_step(commands.line_for(step))
   say(report.change_lines(@audit, change))
@@ -121,5 +143,8 @@ fn Session.take_step(edit self, step: Step) {
 
 // Names come from other people's files, so they mustn't be able to control the terminal.
 fn say(lines: [Text]) {
+  claim Console.print.calls.map(call => call.args.t)
+    == lines.map(line => printf.replace_control_chars(line))
+
   for line in lines { Console.print(printf.replace_control_chars(line)) }
 }
