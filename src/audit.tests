@@ -8,6 +8,17 @@ fn audit_for(expected: Model, take found: Walk) -> Audit {
   Audit.new(Inventory.read(expected.inventory_csv(), sample_room()), found)
 }
 
+fn model_findings(expected: Model) -> List<Text> {
+  found: List<Text> = expected.verdicts().map(verdict => {
+    line = "{verdict.number} {verdict.class}"
+    "{line} {verdict.record else return line}"
+  })
+
+  missing = expected.missing().map(at => "missing {at}")
+  contested = expected.conflicts().map(conflict => "conflict {conflict.port} {conflict.numbers}")
+  (found + missing + contested).sorted()
+}
+
 fn real_findings(audit: Audit) -> List<Text> {
   found: List<Text> = audit.walk.in_order().map(id => {
     line = "{audit.jumper(id).number} {audit.class_of(id).name}"
@@ -30,11 +41,11 @@ test "an audit agrees with the model after each step, and when it's resumed" (
     step = step_of(expected.act(action) else continue)
     _ = audit.apply(step)
     saved.add("{commands.line_for(step)}\n")
-    expect real_findings(audit) == expected.findings()
+    expect real_findings(audit) == model_findings(expected)
   }
 
   resumed = audit_for(expected, commands.replay(saved, sample_room()))
-  expect real_findings(resumed) == expected.findings()
+  expect real_findings(resumed) == model_findings(expected)
 }
 
 test "reclassifying a disputed jumper always makes it moved" (

@@ -1,9 +1,12 @@
 // These tests run the real main on a simulated machine.
+import csv
 import server/scenarios {
   CommandResult, HostProcess, becomes_true, check_all_or_nothing, power_loss, set_disk_fault,
   read_file, run_command, start_command, write_file,
 }
+import ./model { Action, Model, Order, three_orders }
 import ./samples { inventory_csv, panels_csv }
+import ./transcript
 
 const arguments = "panels.csv inventory.csv walk"
 
@@ -250,5 +253,60 @@ test "a refused line fails a piped run, but not one at a terminal" with scenario
     press(process, "X1 A:1\r", "Refused")
     press(process, "done\r", "The findings are saved")
     expect process.wait_for_exit(1s) == 0
+  })
+}
+
+// Runs the program once on these actions, and compares all that it prints and saves with the model.
+fn check_sitting(edit cage: Model, actions: [Action], is_done: Bool) {
+  ordered = cage.ordered.size.with_noun("ordered connection", "ordered connections")
+  var typed = List<Text>(), is_any_refused = false
+  var printed: List<Text> = [
+    "{ordered}. Type each jumper as LABEL PANEL:PORT PANEL:PORT, or type help.",
+  ]
+  if not cage.verdicts().is_empty() {
+    printed.push("Going on with this walk: {transcript.totals(cage)}")
+  }
+
+  for action in actions {
+    exchange = transcript.exchange(edit cage, action) else continue
+    typed.push(exchange.typed)
+    printed += exchange.answer
+    is_any_refused = is_any_refused or exchange.is_refused
+  }
+
+  totals = transcript.totals(cage)
+  typed += ["list", "missing"]
+  printed += transcript.jumper_lines(cage) + transcript.conflict_lines(cage) + [totals]
+  printed += transcript.missing_lines(cage) + [totals]
+  if is_done {
+    typed.push("done")
+    printed += transcript.missing_lines(cage) + transcript.conflict_lines(cage) + [totals]
+    printed.push("The findings are saved in walk/findings.csv.")
+  } else {
+    printed.push("The walk is paused. Run the same command to go on, and type done to end it.")
+  }
+
+  sheet_before = read_file("walk/findings.csv")
+  result = run_command(arguments, input: typed.join("\n"))
+  expect result.stdout == printed.join("\n") + "\n"
+  expect result.exit_code == if is_done { Int(is_any_refused) } else { 3 }
+  sheet = read_file("walk/findings.csv")
+  if is_done {
+    expect sheet is some(text) and csv.rows(text, ',')[1..] == transcript.sheet_rows(cage)
+  } else {
+    expect sheet == sheet_before
+  }
+}
+
+type Actions = List<Action> where it.size <= 24
+
+test "all that's printed and saved agrees with the model, over a pause and a reopening" (
+  orders: List<Order>,
+  sittings: [Actions; 3],
+) with scenarios {
+  with_tool(() => {
+    var cage = Model.new(each(three_orders, orders))
+    write_file("inventory.csv", cage.inventory_csv())
+    for at, actions in sittings { check_sitting(edit cage, actions, is_done: at > 0) }
   })
 }

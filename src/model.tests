@@ -13,9 +13,9 @@ pub type Action =
   | remove(Pick)
   | reclassify(Pick)
 
-const port_names: List<Text> = ["A:1", "A:2", "A:3", "B:1", "B:2", "B:3"]
+pub const port_names: List<Text> = ["A:1", "A:2", "A:3", "B:1", "B:2", "B:3"]
 
-data Cable { label: Int?, one: Int, other: Int }
+pub data Cable { label: Int?, one: Int, other: Int }
 data Entry { number: Int, cable: Cable, is_trusted: Bool = false }
 
 pub type Order = (LabelNumber, PortNumber, PortNumber)
@@ -24,7 +24,7 @@ pub type Order = (LabelNumber, PortNumber, PortNumber)
 pub const three_orders: List<Order> = [(0, 0, 3), (1, 1, 4), (2, 5, 0)]
 
 // A record's order is named by its place in `ordered`.
-pub type Model { ordered: List<Cable>, entries: List<Entry> = [], typed: Int = 0 }
+pub type Model { pub readonly ordered: List<Cable>, entries: List<Entry> = [], typed: Int = 0 }
 
 // Leaves out the orders that an inventory would be refused for.
 pub fn Model.new(orders: [Order]) -> Model {
@@ -49,7 +49,9 @@ pub fn Model.inventory_csv(self) -> Text {
 }
 
 // The inventory writes its labels as L1, and the technician types l1.
-fn Cable.label_as(self, letter: Str) -> Text { @label.map(number => "{letter}{number}") else "-" }
+pub fn Cable.label_as(self, letter: Str) -> Text {
+  @label.map(number => "{letter}{number}") else "-"
+}
 
 fn Cable.touches(self, port: Int) -> Bool { @one == port or @other == port }
 
@@ -84,29 +86,62 @@ fn Model.links(self) -> Map<Int, Int> {
   }
 }
 
-fn Model.class_of(self, entry: Entry) -> Text {
-  record = @ordered[@links().get(entry.number) else return "unordered"]
-  if not entry.cable.is_at(record) { return "moved" }
-  if entry.cable.label == record.label { "matched" } else { "mislabeled" }
+// What's to be said about a jumper. `record` and `disputed` are places in `ordered`.
+pub data Verdict {
+  number: Int,
+  cable: Cable,
+  class: Text,
+  record: Int?,
+  disputed: Int?,
+  is_ruled: Bool,
 }
 
-pub fn Model.findings(self) -> List<Text> {
+fn class_of(cable: Cable, record: Cable) -> Text {
+  if not cable.is_at(record) { return "moved" }
+  if cable.label == record.label { "matched" } else { "mislabeled" }
+}
+
+// Returns the record that has this label, unless it was found just as it was ordered.
+fn Model.open_record(self, label: Int?) -> Int? {
+  at = try @ordered.find_where(record => record.label == label)
+  if @entries.any(entry => class_of(entry.cable, @ordered[at]) == "matched") { none } else { at }
+}
+
+pub fn Model.verdicts(self) -> List<Verdict> {
   links = @links()
-  var lines: List<Text> = @entries.map(entry => {
-    line = "{entry.number} {@class_of(entry)}"
-    "{line} {links.get(entry.number) else return line}"
+  @entries.map(entry => {
+    record = links.get(entry.number)
+    class = record.map(at => class_of(entry.cable, @ordered[at])) else "unordered"
+    named = @open_record(entry.cable.label)
+    Verdict {
+      number: entry.number,
+      cable: entry.cable,
+      class,
+      record,
+      disputed: if named == record { none } else { named },
+      is_ruled: entry.is_trusted and class == "moved",
+    }
   })
+}
 
-  for at in 0..@ordered.size {
-    if not links.values().has(at) { lines.push("missing {at}") }
-  }
+pub fn Model.missing(self) -> List<Int> {
+  linked = @links().values()
+  List.filled_by(@ordered.size, at => Int(at)).filter(at => not linked.has(at))
+}
 
-  for port, name in port_names {
+pub data Conflict { port: Text, numbers: List<Int> }
+
+// They're in the order that their ports were first claimed.
+pub fn Model.conflicts(self) -> List<Conflict> {
+  var conflicts = List<Conflict>()
+  for port in @entries.flat_map(entry => [entry.cable.one, entry.cable.other].sorted()) {
     numbers = @entries.filter(entry => entry.cable.touches(port)).map(entry => entry.number)
-    if numbers.size >= 2 { lines.push("conflict {name} {numbers}") }
+    if numbers.size >= 2 {
+      _ = conflicts.push_unique(Conflict { port: port_names[port], numbers })
+    }
   }
 
-  lines.sorted()
+  conflicts
 }
 
 fn Model.find(edit self, cable: Cable) -> Text? {

@@ -1,0 +1,136 @@
+// Words the model's results as the program should print and save them.
+import ./model { Action, Cable, Conflict, Model, Verdict, port_names }
+
+fn ports(cable: Cable) -> List<Text> {
+  [cable.one, cable.other].sorted().map(port => port_names[port])
+}
+
+fn described(cable: Cable, letter: Str) -> Text {
+  "{cable.label_as(letter)} {ports(cable).join(" ")}"
+}
+
+fn remark(verdict: Verdict) -> Text {
+  if verdict.disputed is some(at) { return "disputed, as it has the label of order {at}" }
+  if verdict.is_ruled { "reclassified by the technician" } else { "" }
+}
+
+fn jumper_line(cage: Model, verdict: Verdict) -> Text {
+  var line = "#{verdict.number} {verdict.class}: {described(verdict.cable, "l")}"
+  if verdict.record is some(at) {
+    line.add(" (order {at}")
+    if verdict.class == "mislabeled" { line.add(" has the label {cage.ordered[at].label_as("L")}") }
+    if verdict.class == "moved" {
+      line.add(" has the ends {ports(cage.ordered[at]).join(" ")}")
+    }
+
+    line.add(")")
+  }
+
+  if remark(verdict) == "" { line } else { "{line}; {remark(verdict)}" }
+}
+
+fn claimants(conflict: Conflict) -> Text {
+  "claimed by {conflict.numbers.map(number => "#{number}").join(", ")}"
+}
+
+fn conflict_line(conflict: Conflict) -> Text {
+  "CONFLICT: {conflict.port} is {claimants(conflict)}"
+}
+
+pub fn conflict_lines(cage: Model) -> List<Text> { cage.conflicts().map(conflict_line) }
+
+pub fn jumper_lines(cage: Model) -> List<Text> {
+  cage.verdicts().map(verdict => jumper_line(cage, verdict))
+}
+
+pub fn missing_lines(cage: Model) -> List<Text> {
+  cage.missing().map(at => "missing: {described(cage.ordered[at], "L")} (order {at})")
+}
+
+pub fn totals(cage: Model) -> Text {
+  verdicts = cage.verdicts()
+  counts = ["matched", "mislabeled", "moved", "unordered"].map(
+    class => "{verdicts.count(verdict => verdict.class == class)} {class}"
+  )
+  in_conflict = cage.conflicts().size.with_noun("port", "ports")
+  "{counts.join(", ")}; {cage.missing().size} missing; {in_conflict} in conflict."
+}
+
+// A line that's typed, and what's printed for it.
+pub data Exchange { typed: Text, answer: List<Text>, is_refused: Bool = false }
+
+// Takes the action unless it should be refused. Returns none if there's nothing to type for it.
+pub fn exchange(edit cage: Model, action: Action) -> Exchange? {
+  var next = copy cage
+  typed = try next.act(action)
+  before = cage.verdicts()
+  after = next.verdicts()
+  number = if action is :remove(_) | :reclassify(_) {
+    try typed.words().last()?.to_int()
+  } else {
+    (try after.last()).number
+  }
+
+  was = before.first_where(verdict => verdict.number == number)
+  subject = after.filter(verdict => verdict.number == number)
+  if was is some(earlier) and subject.any(verdict => verdict.class == earlier.class) {
+    return Exchange { typed, answer: ["Refused: #{number} isn't disputed."], is_refused: true }
+  }
+
+  others = after.filter(
+    verdict => verdict.number != number
+      and before.any(
+        earlier => earlier.number == verdict.number and earlier.record != verdict.record
+      )
+  )
+  var answer = subject.map(verdict => jumper_line(next, verdict))
+  if subject.is_empty() {
+    answer.push("#{number} removed: {described((try was).cable, "l")}")
+  }
+
+  for verdict in others { answer.push("  now {jumper_line(next, verdict)}") }
+  for conflict in next.conflicts() {
+    if conflict.numbers.has(number) { answer.push("  {conflict_line(conflict)}") }
+  }
+
+  for verdict in (subject + others).filter(each => each.disputed is not none) {
+    answer.push("  To count #{verdict.number} as moved, type reclassify {verdict.number}.")
+  }
+
+  cage = next
+  Exchange { typed, answer }
+}
+
+fn blanks(count: Size) -> List<Text> { List.filled(count, "") }
+
+fn record_cells(cage: Model, at: Int) -> List<Text> {
+  ["{at}", cage.ordered[at].label_as("L")] + ports(cage.ordered[at])
+}
+
+// The rows of findings.csv, below its header.
+pub fn sheet_rows(cage: Model) -> List<List<Text>> {
+  conflicts = cage.conflicts()
+  var rows = List<List<Text>>()
+  for verdict in cage.verdicts() {
+    label = if verdict.cable.label is none { "'-" } else { verdict.cable.label_as("l") }
+    record = verdict.record.map(at => record_cells(cage, at)) else blanks(4)
+    contested =
+      ports(verdict.cable).filter(port => conflicts.any(conflict => conflict.port == port))
+    rows.push(
+      [verdict.class, "{verdict.number}", label]
+        + ports(verdict.cable)
+        + record
+        + [contested.join(" "), remark(verdict)]
+    )
+  }
+
+  for at in cage.missing() {
+    rows.push(["missing"] + blanks(4) + record_cells(cage, at) + blanks(2))
+  }
+
+  for conflict in conflicts {
+    rows.push(["conflict"] + blanks(8) + [conflict.port, claimants(conflict)])
+  }
+
+  rows
+}
