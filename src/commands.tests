@@ -1,3 +1,4 @@
+import csv
 import ./samples { sample_room }
 
 test "a jumper is a label of any number of words, and two ports" {
@@ -28,6 +29,94 @@ test "any jumper that's accepted reads back the same" (label: Text) {
   step = parse_jumper(unicode.words("x{label} b:2 a:1"), room)
   expect parse(line_for(step), room) == :step(step)
   expect replay("{line_for(step)}\n", room).jumpers.size() == 1
+}
+
+// Text that a saved line could be misread over: commands, separators, spaces, and letters whose
+// case or form changes.
+const awkward: List<Text> = [
+  "-",
+  "remove",
+  "reclassify",
+  "done",
+  "1",
+  "#1",
+  "A:1",
+  ":",
+  "_",
+  ",",
+  "\"",
+  " ",
+  "\t",
+  "\r",
+  "\n",
+  "\u{0}",
+  "\u{85}",
+  "\u{a0}",
+  "\u{2028}",
+  "\u{feff}",
+  "\u{301}",
+  "É",
+  "ß",
+  "İ",
+]
+
+type Piece = awkward(u8) | any_text(Text)
+type Name = List<Piece> where it.size <= 4
+
+fn spelled(name: Name) -> Text {
+  pieces: List<Text> = name.map(piece => match piece {
+    :awkward(at) => awkward[Int(at) % awkward.size]
+    :any_text(text) => text
+  })
+
+  pieces.join("")
+}
+
+// Returns a room with those of the ports that it can have, and their names as they'd be typed.
+fn room_with(ports: [(Name, Name)]) -> (Room, List<Text>) {
+  var sheet = "panel,port\nA,1\nB,1\n", typed: List<Text> = ["a:1", "b:1"]
+  for (panel, port) in ports {
+    var longer = copy sheet
+    csv.add_exact_row(edit longer, [spelled(panel), spelled(port)], ',')
+    _ = Room.read(longer) catch _ { continue }
+    if unicode.trim(spelled(panel)).is_empty() { continue }  // A blank row is ignored.
+    sheet = longer
+    typed.push([panel, port].map(name => unicode.words(spelled(name)).join("_")).join(":"))
+  }
+
+  (Room.read(sheet), typed)
+}
+
+type Typed = jumper(Name, u8, u8) | remove(u8) | reclassify(u8)
+
+test "any steps in any room read back as the same walk" (
+  ports: List<(Name, Name)>,
+  lines: List<Typed>,
+) {
+  (room, port_names) = room_with(ports)
+  var found = Walk.new(), saved = ""
+  for typed in lines {
+    numbers = found.in_order().map(id => found.jumpers.at(id).number)
+    line = match typed {
+      :jumper(name, one, other) => {
+        label = if unicode.trim(spelled(name)).is_empty() { "-" } else { spelled(name) }
+        ends = [one, other].map(at => port_names[Int(at) % port_names.size])
+        if ends[0] == ends[1] { continue }
+        "{label} {ends.join(" ")}"
+      }
+      :remove(at) if numbers.size > 0 => "remove {numbers[Int(at) % numbers.size]}"
+      :reclassify(at) if numbers.size > 0 => "reclassify #{numbers[Int(at) % numbers.size]}"
+      else => continue
+    }
+
+    :step(step) = parse(line, room) else panic("the line is a step")
+    expect parse(line_for(step), room) == :step(step) and not line_for(step).has('\n')
+    _ = found.apply(step)
+    saved.add("{line_for(step)}\n")
+  }
+
+  resumed = replay(saved, room)
+  expect resumed.jumpers.values == found.jumpers.values and resumed.last_number == found.last_number
 }
 
 test "a line that can't be replayed is named" {

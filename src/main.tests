@@ -1,8 +1,8 @@
 // These tests run the real main on a simulated machine.
 import csv
 import server/scenarios {
-  CommandResult, HostProcess, becomes_true, check_all_or_nothing, power_loss, set_disk_fault,
-  read_file, run_command, start_command, write_file,
+  CommandResult, HostProcess, becomes_true, check_all_or_nothing, check_concurrent, read_file_bytes,
+  power_loss, set_disk_fault, read_file, run_command, start_command, write_file,
 }
 import ./model { Action, Model, Order, three_orders }
 import ./samples { inventory_csv, panels_csv }
@@ -308,5 +308,47 @@ test "all that's printed and saved agrees with the model, over a pause and a reo
     var cage = Model.new(each(three_orders, orders))
     write_file("inventory.csv", cage.inventory_csv())
     for at, actions in sittings { check_sitting(edit cage, actions, is_done: at > 0) }
+  })
+}
+
+// Each of these has a line in the answer that begins with #, and is saved just as it's typed.
+const four_steps: List<Text> = ["X2 A:1 B:1\n", "- A:3 B:1\n", "reclassify 1\n", "remove 2\n"]
+
+test "whatever fails, each step that was answered is kept, and none is cut short" with scenarios {
+  with_tool(() => {
+    earlier = each(0, 1)  // This is how many steps an earlier run took.
+    if earlier > 0 { _ = answers(four_steps[..earlier], exit_code: 3) }
+    result = simulate(() => run_command(arguments, input: four_steps[earlier..].join("")))
+    answered = earlier + result.stdout.lines().count(line => line.starts_with("#"))
+    power_loss()
+
+    saved = read_file("walk/steps.txt") else ""
+    kept = saved.lines().size
+    expect answered <= kept <= answered + 1 and saved == four_steps[..kept].join("")
+    expect answers(four_steps[kept..] + ["done"])
+      .contains("0 mislabeled, 1 moved, 0 unordered; 1 missing")
+    expect read_file("walk/steps.txt") == four_steps.join("")
+  })
+}
+
+test "two runs at once can't save over each other's jumpers" with scenarios {
+  with_tool(() => {
+    check_concurrent(
+      arguments,
+      arguments,
+      busy: ["another run"],
+      first_input: "X1 A:1 B:1\ndone\n",
+      second_input: "X2 A:1 B:2\ndone\n",
+    )
+  })
+}
+
+test "steps that can't be read aren't saved over" with scenarios {
+  with_tool(() => {
+    damaged = concat(["X1 A:1 B:1\n", [u8(0xff)], " A:2 B:2\n"])
+    write_file("walk/steps.txt", damaged)
+    result = run_command(arguments, input: "Z A:3 B:3\ndone\n")
+    expect result.exit_code == 2 and result.stdout == "" and result.stderr.contains("steps.txt")
+    expect read_file_bytes("walk/steps.txt") == damaged
   })
 }
