@@ -352,3 +352,13 @@ test "steps that can't be read aren't saved over" with scenarios {
     expect read_file_bytes("walk/steps.txt") == damaged
   })
 }
+
+test "a byte-order mark doesn't make a jumper mislabeled" with scenarios {
+  with_tool(() => {
+    _ = answers(["quit"], exit_code: 3)
+    write_file("walk/steps.txt", "\u{feff}X1 A:1 B:1\r\n")  // An editor may save it like this.
+
+    // Two files that were joined and piped in have a mark in the middle.
+    expect answers(["", "\u{feff}X2 A:2 B:2", "done"]).contains("2 matched, 0 mislabeled")
+  })
+}
