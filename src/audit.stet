@@ -42,7 +42,15 @@ pub fn Audit.class_of(self, id: Id<Jumper>) -> Class {
   matching.class_of(@inventory, @walk, @links, id)
 }
 
-pub fn Audit.missing(self) -> List<Id<Record>> { matching.missing(@inventory, @links) }
+pub fn Audit.missing(self) -> List<Id<Record>> {
+  // The claims on the closing lines and the findings rest on these.
+  claim result.all_distinct(id => id)
+  claim every id: Id<Record> {
+    result.has(id) == (@inventory.records.has(id) and @links.left_of(id) is none)
+  }
+
+  matching.missing(@inventory, @links)
+}
 
 // A jumper is disputed if it could be a record's, moved, but wasn't counted so. Returns that
 // record. Finding the record just as it was ordered settles the dispute.
