@@ -10,6 +10,9 @@
   reported as well.
 - **When does a walk end?** Only at `done`. If the input just stops, the walk is paused, since
   a list of missing connections from half a walk would be wrong.
+- **Are there labels or orders that look like dates,** such as MAR12 or DEC-1? findings.csv has them
+  as they are, and a spreadsheet may turn them into dates. We assume not, since the CSV writer's
+  cure is a visible `'` before every label that has a digit.
 
 ## Rules that must always hold
 1. Each found jumper gets exactly one class, and that class is true of it.
@@ -24,6 +27,8 @@
 ## Other rules
 - A jumper is disputed if it has a record's label but wasn't matched to that record, and nobody
   found that record exactly as ordered. Reclassifying it replaces any earlier ruling on that label.
+- `reclassify` is refused if it wouldn't change the jumper's class. So a ruling stays once its rival
+  is removed, and can be undone only when there's a rival again.
 - A later step can change an earlier jumper's class, and the answer to that step says so.
 - A jumper that's typed twice counts as two, so both of its ports are in conflict until one is
   removed. A removed jumper's number isn't used again.

@@ -18,3 +18,8 @@ test "the sheet has each jumper, each missing record and each conflict" {
 }
 
 test "a label can't run as a formula" { expect sheet_for(["=1+1 A:3 B:3"])[1].contains("'=1+1") }
+
+test "a spreadsheet can't change a label as a number" {
+  label = each("007", "1E5", "3-4", "123456789012")
+  expect sheet_for(["{label} A:3 B:3"])[1].contains("'{label}")
+}

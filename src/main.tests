@@ -362,3 +362,20 @@ test "a byte-order mark doesn't make a jumper mislabeled" with scenarios {
     expect answers(["", "\u{feff}X2 A:2 B:2", "done"]).contains("2 matched, 0 mislabeled")
   })
 }
+
+test "a ruling can't be undone while that would change nothing" with scenarios {
+  with_tool(() => {
+    _ = answers(["X1 A:3 B:3", "Z A:1 B:1", "reclassify 1", "remove 2"], exit_code: 3)
+    expect answers(["reclassify 1"], exit_code: 3).contains("Refused: #1 isn't disputed.")
+    expect answers(["Z A:1 B:1", "reclassify 1", "done"]).contains("now #3 mislabeled")
+  })
+}
+
+test "help names each command, and a missing argument is refused" with scenarios {
+  with_tool(() => {
+    lines = answers(["help"], exit_code: 3).lines().map(line => copy line)
+    name = each("remove N", "reclassify N", "list", "missing", "done", "quit")
+    expect lines.any(line => line.starts_with(name))
+    expect run_command("panels.csv inventory.csv").exit_code == 2
+  })
+}
