@@ -379,3 +379,18 @@ test "help names each command, and a missing argument is refused" with scenarios
     expect run_command("panels.csv inventory.csv").exit_code == 2
   })
 }
+
+test "a run that was left open doesn't save over a later walk in its folder" with scenarios {
+  with_tool(() => {
+    process = start_command(arguments, has_terminal: true)
+    press(process, "X1 A:1 B:1\r", "#1 matched")
+
+    // This is what's there once the folder has been moved away, and a new walk has taken its name.
+    write_file("walk/steps.txt", "Z A:3 B:3\n")
+    process.type_text("X2 A:2 B:2\r")
+    exit_code = process.wait_for_exit(1s)
+    expect read_file("walk/steps.txt") == "Z A:3 B:3\n"
+    expect exit_code == 2 and not process.terminal_output().contains("#2")
+    expect process.terminal_output().contains("walk/steps.txt has changed since this run")
+  })
+}
