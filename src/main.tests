@@ -394,3 +394,21 @@ test "a run that was left open doesn't save over a later walk in its folder" wit
     expect process.terminal_output().contains("walk/steps.txt has changed since this run")
   })
 }
+
+test "whatever is typed, a run saves nothing beside steps that aren't its own" with scenarios {
+  with_tool(() => {
+    _ = answers(["done"])
+    own = each("", "X2 A:1 B:1\n")
+    write_file("walk/steps.txt", own)
+    process = start_command(arguments, has_terminal: true)
+    press(process, "list\r", "in conflict.")
+
+    others = each("Z A:3 B:3\n", "X2 A:1 B:1\nZ A:3 B:3\n", "X2 A:1 B:2\n")
+    write_file("walk/steps.txt", others)
+    write_file("walk/findings.csv", "the other walk's findings")
+    process.type_text(each("done\r", "Q A:4 B:4\r", "remove 1\rdone\r"))
+    expect process.wait_for_exit(1s) == 2
+    expect read_file("walk/steps.txt") == others
+    expect read_file("walk/findings.csv") == "the other walk's findings"
+  })
+}

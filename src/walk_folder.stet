@@ -45,6 +45,12 @@ pub spec fn adds_line(before: [u8], after: [u8], line: [u8]) -> Bool {
   }
 }
 
+// steps.txt has been looked at, and holds no steps but the ones that this run knows of.
+spec fn found_no_other_steps(folder: WalkFolder) -> Bool {
+  (any io.read_text(from, _) returned text { from == folder.steps_path() and text == folder.steps })
+    or io.read_text failed io.Error { reason: :missing, .. }
+}
+
 // The file is replaced and not appended to, because a crash could cut an appended line short, and
 // turn port 12 into port 1.
 pub fn WalkFolder.save_step(edit self, line: Str) {
@@ -53,6 +59,8 @@ pub fn WalkFolder.save_step(edit self, line: Str) {
   claim before io.save(path, saved, durable) {
     path == (old self).steps_path() and adds_line(old @steps, saved, line) and durable
   }
+
+  claim before io.save(_, _, _) { found_no_other_steps(old self) }
 
   if not @steps.is_empty() and not @steps.ends_with("\n") { @steps.add("\n") }
   @steps.add("{line}\n")
@@ -66,6 +74,8 @@ pub fn WalkFolder.save_findings(self, sheet: Str) {
   claim before io.save(path, saved, durable) {
     path == @findings_path() and saved == sheet and durable
   }
+
+  claim before io.save(_, _, _) { found_no_other_steps(self) }
 
   io.save(@findings_path(), sheet)
 }
