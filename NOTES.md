@@ -42,6 +42,8 @@
 - A resumed walk is compared with the files as they are then.
 - An ended walk can be reopened. Its findings.csv stays as it was until the next `done`.
 - Only one run at a time can have a walk open.
+- If steps.txt is edited or replaced during a run, the run stops at its next step or `done`, and
+  saves nothing more. If the file is only deleted, the next step saves all of it again.
 - If a step can't be saved, the program stops, and the steps before it are kept.
 - findings.csv is written for a spreadsheet, so a cell that one would run as a formula, or change
   as a number, gets a `'` in front.

@@ -2,7 +2,7 @@
 import csv
 import server/scenarios {
   CommandResult, HostProcess, becomes_true, check_all_or_nothing, check_concurrent, read_file_bytes,
-  power_loss, set_disk_fault, read_file, run_command, start_command, write_file,
+  power_loss, remove_file, set_disk_fault, read_file, run_command, start_command, write_file,
 }
 import ./model { Action, Model, Order, three_orders }
 import ./samples { inventory_csv, panels_csv }
@@ -410,5 +410,15 @@ test "whatever is typed, a run saves nothing beside steps that aren't its own" w
     expect process.wait_for_exit(1s) == 2
     expect read_file("walk/steps.txt") == others
     expect read_file("walk/findings.csv") == "the other walk's findings"
+  })
+}
+
+test "steps that are deleted during a run are saved again" with scenarios {
+  with_tool(() => {
+    process = start_command(arguments, has_terminal: true)
+    press(process, "X1 A:1 B:1\r", "#1 matched")
+    remove_file("walk/steps.txt")
+    press(process, "X2 A:2 B:2\r", "#2 matched")
+    expect read_file("walk/steps.txt") == "X1 A:1 B:1\nX2 A:2 B:2\n"
   })
 }

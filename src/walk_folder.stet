@@ -51,17 +51,30 @@ spec fn found_no_other_steps(folder: WalkFolder) -> Bool {
     or io.read_text failed io.Error { reason: :missing, .. }
 }
 
+// The lock doesn't keep out an editor, or a walk in a new folder that has taken this one's name. A
+// file that's missing is no loss, since each save has all of the steps.
+fn WalkFolder.check_for_other_steps(self) {
+  claim if succeeds { found_no_other_steps(self) }
+
+  saved = io.read_text(@steps_path()) catch io.Error { reason: :missing, .. } { return }
+  if saved != @steps {
+    fail Unusable {
+      message: "{@steps_path()} has changed since this run read it, so the last line wasn't taken",
+    }
+  }
+}
+
 // The file is replaced and not appended to, because a crash could cut an appended line short, and
 // turn port 12 into port 1.
 pub fn WalkFolder.save_step(edit self, line: Str) {
-  claim adds_line(old @steps, @steps, line)
-  claim if succeeds { io.save returned _ }
+  claim if succeeds { adds_line(old @steps, @steps, line) and io.save returned _ }
   claim before io.save(path, saved, durable) {
     path == (old self).steps_path() and adds_line(old @steps, saved, line) and durable
   }
 
   claim before io.save(_, _, _) { found_no_other_steps(old self) }
 
+  @check_for_other_steps()
   if not @steps.is_empty() and not @steps.ends_with("\n") { @steps.add("\n") }
   @steps.add("{line}\n")
   io.save(@steps_path(), @steps)
@@ -77,5 +90,6 @@ pub fn WalkFolder.save_findings(self, sheet: Str) {
 
   claim before io.save(_, _, _) { found_no_other_steps(self) }
 
+  @check_for_other_steps()
   io.save(@findings_path(), sheet)
 }
