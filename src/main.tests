@@ -5,7 +5,7 @@ import server/scenarios {
   power_loss, remove_file, set_disk_fault, read_file, run_command, start_command, write_file,
 }
 import ./model { Action, Model, Order, three_orders }
-import ./samples { inventory_csv, panels_csv }
+import ./samples { inventory_csv, inventory_header, panels_csv }
 import ./transcript
 
 const arguments = "panels.csv inventory.csv walk"
@@ -420,5 +420,20 @@ test "steps that are deleted during a run are saved again" with scenarios {
     remove_file("walk/steps.txt")
     press(process, "X2 A:2 B:2\r", "#2 matched")
     expect read_file("walk/steps.txt") == "X1 A:1 B:1\nX2 A:2 B:2\n"
+  })
+}
+
+test "a label with an invisible character in the inventory is still matched" with scenarios {
+  with_tool(() => {
+    write_file(
+      "inventory.csv",
+      inventory_header + "WO-1,X1\u{200b},A,1,B,1\nWO-2,X\u{ad}2,A,2,B,2\n",
+    )
+    expect answers(["X1 A:1 B:1", "X2 A:2 B:3", "done"]) == """
+      #1 matched: X1 A:1 B:1 (order WO-1)
+      #2 moved: X2 A:2 B:3 (order WO-2 has the ends A:2 B:2)
+      1 matched, 0 mislabeled, 1 moved, 0 unordered; 0 missing; 0 ports in conflict.
+      The findings are saved in walk/findings.csv.
+      """
   })
 }
