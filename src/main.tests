@@ -437,3 +437,48 @@ test "a label with an invisible character in the inventory is still matched" wit
       """
   })
 }
+
+// Zero-width spaces and joiners, a soft hyphen, direction marks, a variation selector and a
+// byte-order mark.
+const invisible: List<Text> = [
+  "\u{200b}",
+  "\u{200d}",
+  "\u{2060}",
+  "\u{ad}",
+  "\u{200e}",
+  "\u{202a}",
+  "\u{fe0f}",
+  "\u{feff}",
+]
+
+// A place in a text, and the invisible character to put there.
+type Mark = (u8, u8)
+
+fn with_marks(plain: Str, marks: [Mark]) -> Text {
+  var pieces = plain.char_list().map(char => "{char}") + [""]
+  for (at, mark) in marks {
+    pieces[Int(at) % pieces.size].insert(0, invisible[Int(mark) % invisible.size])
+  }
+
+  pieces.join("")
+}
+
+// Goes on with a walk, with marks in each of its inputs. Returns what's printed, and the findings.
+fn marked_walk(marks: [List<Mark>; 4]) -> (CommandResult, Text?) {
+  write_file("panels.csv", with_marks(panels_csv, marks[0]))
+  write_file("inventory.csv", with_marks(inventory_csv, marks[1]))
+  write_file("walk/steps.txt", with_marks("X1 A:1 B:1\n\nZ A:4 B:4\nremove 2\n", marks[2]))
+  typed = with_marks("- A:2 B:2\n\nX2 A:3 B:1\nreclassify 4\nlist\ndone\n", marks[3])
+  (run_command(arguments, input: typed), read_file("walk/findings.csv"))
+}
+
+test "invisible characters make no difference, wherever they are" (marks: [List<Mark>; 4])
+    with scenarios {
+  with_tool(() => {
+    _ = answers(["done"])
+    plain = marked_walk([[], [], [], []])
+    expect plain.0.exit_code == 0
+    remove_file("walk/findings.csv")
+    expect marked_walk(marks) == plain
+  })
+}
