@@ -33,8 +33,8 @@
 - A jumper that's typed twice counts as two, so both of its ports are in conflict until one is
   removed. A removed jumper's number isn't used again.
 - Labels and port names are compared without regard to case. A label may have spaces, and a run of
-  them counts as one. A space in a panel's or a port's name is typed as `_`. A byte-order mark in a
-  label is dropped.
+  them counts as one. A space in a panel's or a port's name is typed as `_`. Invisible characters,
+  such as zero-width spaces and soft hyphens, are dropped from the files and the typed lines.
 - A jumper or a record is refused if it names a port that the room doesn't have, or the same port
   at both ends. To record an unlisted port, pause the walk and add it to the panels.
 - The inventory is refused if a cell is blank, or two records have the same label or the same two

@@ -41,9 +41,7 @@ const no_label = "-"
 
 // Returns none if the text is blank, or says that there's no label.
 pub fn Label.read(written: Str) -> Label? {
-  // A file's byte-order mark lands in its first label, where it can't be seen.
-  visible = written.replace("\u{feff}", "")
-  text = unicode.words(visible).join(" ")
+  text = unicode.words(written).join(" ")
   if text.is_empty() or text == no_label { return none }
   Label { text, key: unicode.name_key(text) }
 }

@@ -2,7 +2,7 @@
 import unicode
 import ./cabling { Label, label_text }
 import ./room { Room }
-import ./sheet { BadLine }
+import ./sheet { BadLine, visible }
 import ./walk { Step, Walk }
 
 pub type Command = step(Step) | list | missing | help | done | quit | blank
@@ -25,9 +25,10 @@ pub const help = """
 
 // A jumper takes at least three words and a command fewer, so any word can be a label.
 pub fn parse(line: Str, room: Room) -> Command {
-  words = unicode.words(line)
+  shown = visible(line)
+  words = unicode.words(shown)
   if words.size >= 3 { return :step(parse_jumper(words, room)) }
-  lowered = line.lower_ascii()
+  lowered = shown.lower_ascii()
   match unicode.words(lowered) {
     [] => :blank
     ["remove", number] => :step(:remove(parse_number(number)))
@@ -37,6 +38,8 @@ pub fn parse(line: Str, room: Room) -> Command {
     ["help"] => :help
     ["done"] => :done
     ["quit"] => :quit
+    // A label with nothing in it that can be seen is no label.
+    [_, _] if unicode.words(line).size >= 3 => :step(parse_jumper(words, room))
     else => fail Refusal { reason: "type LABEL PANEL:PORT PANEL:PORT, or help" }
   }
 }
@@ -47,7 +50,7 @@ fn parse_number(word: Str) -> Int {
 
 // The last two words are the ends, and all before them is the label.
 fn parse_jumper(words: [Str], room: Room) -> Step {
-  require words.size >= 3
+  require words.size >= 2
 
   at = words.size - 2
   ends = room.ends(words[at], words[at + 1]) catch e { fail Refusal { reason: e.message() } }

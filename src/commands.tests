@@ -7,7 +7,7 @@ test "a jumper is a label of any number of words, and two ports" {
   expect parse(" X1\tb:2  A:1 ", room) == :step(:add(Label.read("X1"), ends))
   expect parse("Bob's uplink A:1 B:2", room) == :step(:add(Label.read("Bob's uplink"), ends))
   expect parse("done A:1 B:2", room) == :step(:add(Label.read("done"), ends))
-  expect parse("- A:1 B:2", room) == :step(:add(none, ends))
+  expect parse(each("- A:1 B:2", "\u{200b} A:1 B:2"), room) == :step(:add(none, ends))
 }
 
 test "commands are read in either case" {
@@ -26,7 +26,7 @@ test "any other line is refused" {
 
 test "any jumper that's accepted reads back the same" (label: Text) {
   room = sample_room()
-  step = parse_jumper(unicode.words("x{label} b:2 a:1"), room)
+  :step(step) = parse("x{label} b:2 a:1", room) else panic("the line is a step")
   expect parse(line_for(step), room) == :step(step)
   expect replay("{line_for(step)}\n", room).jumpers.size() == 1
 }
@@ -79,9 +79,10 @@ fn room_with(ports: [(Name, Name)]) -> (Room, List<Text>) {
     var longer = copy sheet
     csv.add_exact_row(edit longer, [spelled(panel), spelled(port)], ',')
     _ = Room.read(longer) catch _ { continue }
-    if unicode.trim(spelled(panel)).is_empty() { continue }  // A blank row is ignored.
+    seen = [panel, port].map(name => unicode.words(visible(spelled(name))).join("_"))
+    if seen[0].is_empty() { continue }  // A blank row is ignored.
     sheet = longer
-    typed.push([panel, port].map(name => unicode.words(spelled(name)).join("_")).join(":"))
+    typed.push(seen.join(":"))
   }
 
   (Room.read(sheet), typed)
