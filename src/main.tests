@@ -482,3 +482,17 @@ test "invisible characters make no difference, wherever they are" (marks: [List<
     expect marked_walk(marks) == plain
   })
 }
+
+test "piped lines that end in CR are separate jumpers" with scenarios {
+  with_tool(() => {
+    expect answers(["X1 A:1 B:1\rZ A:1 B:3\r", "done"]) == """
+      #1 matched: X1 A:1 B:1 (order WO-1)
+      #2 unordered: Z A:1 B:3
+        CONFLICT: A:1 is claimed by #1, #2
+      missing: X2 A:2 B:2 (order WO-2)
+      CONFLICT: A:1 is claimed by #1, #2
+      1 matched, 0 mislabeled, 0 moved, 1 unordered; 1 missing; 1 port in conflict.
+      The findings are saved in walk/findings.csv.
+      """
+  })
+}
