@@ -496,3 +496,26 @@ test "piped lines that end in CR are separate jumpers" with scenarios {
       """
   })
 }
+
+fn with_endings(lines: [Str], endings: [u8]) -> Text {
+  var text = ""
+  for at, line in lines { text.add(line + ["\n", "\r\n", "\r"][endings[at] % 3]) }
+  text
+}
+
+// Goes on with a walk whose lines end in these ways. Returns what's printed, and the findings.
+fn walk_with_endings(endings: [u8; 6]) -> (CommandResult, Text?) {
+  write_file("walk/steps.txt", with_endings(["X1 A:1 B:1", "Z A:4 B:4", "remove 2"], endings[..3]))
+  typed = with_endings(["- A:2 B:2", "X2 A:3 B:1", "done"], endings[3..])
+  (run_command(arguments, input: typed), read_file("walk/findings.csv"))
+}
+
+test "it makes no difference how a piped or a saved line ends" (endings: [u8; 6]) with scenarios {
+  with_tool(() => {
+    _ = answers(["done"])
+    plain = walk_with_endings([0; 6])
+    expect plain.0.exit_code == 0
+    remove_file("walk/findings.csv")
+    expect walk_with_endings(endings) == plain
+  })
+}
