@@ -39,6 +39,7 @@
   at both ends. To record an unlisted port, pause the walk and add it to the panels.
 - The inventory is refused if a cell is blank, or two records have the same label or the same two
   ends. Records may share an order, or one port. In both files, other columns are ignored.
+- A piped line may end in LF, CR LF or CR.
 - A resumed walk is compared with the files as they are then.
 - An ended walk can be reopened. Its findings.csv stays as it was until the next `done`.
 - Only one run at a time can have a walk open.

@@ -69,7 +69,7 @@ pub fn line_for(step: Step) -> Text {
 // Returns the walk that results from these lines, each of which is a step.
 pub fn replay(text: Str, room: Room) -> Walk {
   var found = Walk.new()
-  for index, line in text.split('\n').list() {
+  for index, line in text.replace("\r\n", "\n").split_in(ascii_set("\r\n")) {
     {
       match parse(line, room) {
         :step(step) => _ = found.apply(step) catch e { fail Refusal { reason: e.message() } }

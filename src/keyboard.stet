@@ -7,8 +7,8 @@ import extra/term_ui as ui
 import ./commands
 import ./room { Room }
 
-// `pasted` holds the lines that were submitted together and haven't been returned yet.
-pub type Keyboard { editor: prompt.Input, pasted: Deque<Text> = Deque(), plain: io.Reader? }
+// `waiting` holds the lines that were read together and haven't been returned yet.
+pub type Keyboard { editor: prompt.Input, waiting: Deque<List<u8>> = Deque(), plain: io.Reader? }
 
 pub fn Keyboard.new() -> Keyboard {
   plain: io.Reader? = if Terminal.is_terminal(:input) { none } else { io.stdin() }
@@ -18,8 +18,13 @@ pub fn Keyboard.new() -> Keyboard {
 // Returns none when the input has ended.
 pub fn Keyboard.next_line(edit self, room: Room) -> List<u8>? {
   loop {
-    if @pasted.pop_front() is some(line) { return copy line.bytes }
-    if edit @plain is some(reader) { return reader.read_line() }
+    if @waiting.pop_front() is some(line) { return line }
+    if edit @plain is some(reader) {
+      up_to_lf = try reader.read_line()
+      for line in up_to_lf.split('\r') { @waiting.push_back(line) }
+      continue
+    }
+
     typed = terminal.prompt(screen => with screen_io.ScreenIo = screen {
       @editor.read(complete: before => complete(before, room))
     }) catch terminal.NoTerminal(_) {
@@ -28,7 +33,7 @@ pub fn Keyboard.next_line(edit self, room: Room) -> List<u8>? {
     }
 
     match typed {
-      :text(text) => for line in text.lines() { @pasted.push_back(line) }
+      :text(text) => for line in text.lines() { @waiting.push_back(copy line.bytes) }
       :interrupted => Console.print("To pause the walk, type quit.")
       :eof => return none
     }
