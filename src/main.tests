@@ -519,3 +519,11 @@ test "it makes no difference how a piped or a saved line ends" (endings: [u8; 6]
     expect walk_with_endings(endings) == plain
   })
 }
+
+test "a walk goes on after a removed jumper's port is taken out of the panels" with scenarios {
+  with_tool(() => {
+    _ = answers(["Z A:4 B:4", "X1 A:1 B:1", "X2 A:2 B:2", "remove 1"], exit_code: 3)
+    write_file("panels.csv", panels_csv.replace("A,4\n", ""))
+    expect answers(["done"]).contains("2 matched, 0 mislabeled, 0 moved, 0 unordered; 0 missing")
+  })
+}
