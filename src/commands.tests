@@ -1,5 +1,6 @@
 import csv
-import ./samples { sample_room }
+import ./model { Action, Model, PortNumber, port_names, three_orders }
+import ./samples { panels_csv, sample_room }
 
 test "a jumper is a label of any number of words, and two ports" {
   room = sample_room()
@@ -94,14 +95,14 @@ test "any steps in any room read back as the same walk" (
   ports: List<(Name, Name)>,
   lines: List<Typed>,
 ) {
-  (room, port_names) = room_with(ports)
+  (room, typed_ports) = room_with(ports)
   var found = Walk.new(), saved = ""
   for typed in lines {
     numbers = found.in_order().map(id => found.jumpers.at(id).number)
     line = match typed {
       :jumper(name, one, other) => {
         label = if unicode.trim(spelled(name)).is_empty() { "-" } else { spelled(name) }
-        ends = [one, other].map(at => port_names[Int(at) % port_names.size])
+        ends = [one, other].map(at => typed_ports[Int(at) % typed_ports.size])
         if ends[0] == ends[1] { continue }
         "{label} {ends.join(" ")}"
       }
@@ -132,4 +133,30 @@ test "a line that can't be replayed is named" {
   }
 
   expect replay("done\n", sample_room()) fails BadLine { line: 1, .. }
+}
+
+test "a port that's gone stops a walk just if a jumper is still in it" (
+  actions: List<Action>,
+  gone: PortNumber,
+) {
+  var cage = Model.new(three_orders), saved = List<Text>(), lines_of_jumpers = List<Int>()
+  for action in actions {
+    saved.push(cage.act(action) else continue)
+    if action is not :remove(_) | :reclassify(_) { lines_of_jumpers.push(saved.size) }
+  }
+
+  steps = saved.join("\n")
+  port = port_names[gone]
+  room = Room.read(panels_csv.replace("{port.replace(":", ",")}\n", ""))
+  if cage.verdicts().first_where(each => [each.cable.one, each.cable.other].has(gone))
+      is some(first) {
+    expected = BadLine {
+      line: lines_of_jumpers[first.number - 1],
+      problem: "the room has no port {port}",
+    }
+
+    expect replay(steps, room) fails expected
+  } else {
+    expect replay(steps, room).jumpers.values == replay(steps, sample_room()).jumpers.values
+  }
 }
