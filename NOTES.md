@@ -40,7 +40,8 @@
 - The inventory is refused if a cell is blank, or two records have the same label or the same two
   ends. Records may share an order, or one port. In both files, other columns are ignored.
 - A piped line may end in LF, CR LF or CR.
-- A resumed walk is compared with the files as they are then.
+- A resumed walk is compared with the files as they are then. It's refused if one of its jumpers is
+  in a port that the panels no longer have. Put the port back, or add `remove N` to steps.txt.
 - An ended walk can be reopened. Its findings.csv stays as it was until the next `done`.
 - Only one run at a time can have a walk open.
 - If steps.txt is edited or replaced during a run, the run stops at its next step or `done`, and

@@ -1,7 +1,7 @@
 // The lines that a technician can type.
 import unicode
-import ./cabling { Label, label_text }
-import ./room { Room }
+import ./cabling { Ends, Label, label_text }
+import ./room { BadEnds, Room }
 import ./sheet { BadLine, visible }
 import ./walk { Step, Walk }
 
@@ -23,11 +23,15 @@ pub const help = """
   Tab completes a port's name.
   """
 
-// A jumper takes at least three words and a command fewer, so any word can be a label.
 pub fn parse(line: Str, room: Room) -> Command {
+  parse_with(line, (one, other) => room.ends(one, other))
+}
+
+// A jumper takes at least three words and a command fewer, so any word can be a label.
+fn parse_with(line: Str, find_ends: fn(Str, Str) -> Ends fails BadEnds) -> Command {
   shown = visible(line)
   words = unicode.words(shown)
-  if words.size >= 3 { return :step(parse_jumper(words, room)) }
+  if words.size >= 3 { return :step(parse_jumper(words, find_ends)) }
   lowered = shown.lower_ascii()
   match unicode.words(lowered) {
     [] => :blank
@@ -39,7 +43,7 @@ pub fn parse(line: Str, room: Room) -> Command {
     ["done"] => :done
     ["quit"] => :quit
     // A label with nothing in it that can be seen is no label.
-    [_, _] if unicode.words(line).size >= 3 => :step(parse_jumper(words, room))
+    [_, _] if unicode.words(line).size >= 3 => :step(parse_jumper(words, find_ends))
     else => fail Refusal { reason: "type LABEL PANEL:PORT PANEL:PORT, or help" }
   }
 }
@@ -49,11 +53,11 @@ fn parse_number(word: Str) -> Int {
 }
 
 // The last two words are the ends, and all before them is the label.
-fn parse_jumper(words: [Str], room: Room) -> Step {
+fn parse_jumper(words: [Str], find_ends: fn(Str, Str) -> Ends fails BadEnds) -> Step {
   require words.size >= 2
 
   at = words.size - 2
-  ends = room.ends(words[at], words[at + 1]) catch e { fail Refusal { reason: e.message() } }
+  ends = find_ends(words[at], words[at + 1]) catch e { fail Refusal { reason: e.message() } }
   :add(Label.read(words[..at].join(" ")), ends)
 }
 
@@ -66,12 +70,18 @@ pub fn line_for(step: Step) -> Text {
   }
 }
 
-// Returns the walk that results from these lines, each of which is a step.
+// Returns the walk that results from these lines, each of which is a step. The room may have lost a
+// port since they were typed, which matters only if a jumper is still in it.
 pub fn replay(text: Str, room: Room) -> Walk {
-  var found = Walk.new()
+  var found = Walk.new(), problem_by_number = Map<Int, BadLine>()
   for index, line in text.replace("\r\n", "\n").split_in(ascii_set("\r\n")) {
     {
-      match parse(line, room) {
+      command = parse_with(line, (one, other) => room.ends(one, other) catch e {
+        problem_by_number[found.last_number + 1] = BadLine { line: index + 1, problem: e.message() }
+        Ends.between(one, other) else fail e
+      })
+
+      match command {
         :step(step) => _ = found.apply(step) catch e { fail Refusal { reason: e.message() } }
         :blank => {}
         else => fail Refusal { reason: "this isn't a step of a walk" }
@@ -79,6 +89,10 @@ pub fn replay(text: Str, room: Room) -> Walk {
     } catch refusal {
       fail BadLine { line: index + 1, problem: refusal.reason }
     }
+  }
+
+  for id in found.in_order() {
+    if problem_by_number.get(found.jumpers.at(id).number) is some(problem) { fail problem }
   }
 
   found
