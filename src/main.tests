@@ -527,3 +527,14 @@ test "a walk goes on after a removed jumper's port is taken out of the panels" w
     expect answers(["done"]).contains("2 matched, 0 mislabeled, 0 moved, 0 unordered; 0 missing")
   })
 }
+
+test "a terminal without a line editor also asks before reclassifying" with scenarios {
+  with_tool(() => {
+    _ = answers(["X2 A:1 B:1"], exit_code: 3)
+    process = start_command("TERM=dumb {arguments}", has_terminal: true)
+    press(process, "reclassify 1\r", "Reclassify #1 as moved? [y/N]")
+    press(process, "X1 A:2 B:2\r", "Type y or n.")
+    press(process, "n\r", "Nothing is changed.")
+    expect read_file("walk/steps.txt") == "X2 A:1 B:1\n"
+  })
+}
