@@ -538,3 +538,23 @@ test "a terminal without a line editor also asks before reclassifying" with scen
     expect read_file("walk/steps.txt") == "X2 A:1 B:1\n"
   })
 }
+
+test "at any terminal, a ruling is saved just if the reply is yes" with scenarios {
+  with_tool(() => {
+    _ = answers(["X2 A:1 B:1"], exit_code: 3)
+    process = start_command(
+      "TERM={each("xterm", "dumb")} {arguments}",
+      has_piped_output: each(false, true),
+      has_terminal: true,
+    )
+    process.type_text("reclassify 1\r")
+    scenarios.wait(1s)
+    expect read_file("walk/steps.txt") == "X2 A:1 B:1\n"
+
+    reply = each("y", "YES", "n", "No", "")
+    process.type_text("{reply}\rquit\r")
+    expect process.wait_for_exit(1s) == 3
+    ruling = if reply is "y" | "YES" { "reclassify 1\n" } else { "" }
+    expect read_file("walk/steps.txt") == "X2 A:1 B:1\n{ruling}"
+  })
+}
