@@ -40,12 +40,27 @@ pub fn Keyboard.next_line(edit self, room: Room) -> List<u8>? {
   }
 }
 
-// Plain input is never asked, because its next line may be a jumper and not an answer.
-pub fn Keyboard.confirm(self, question: Str) -> Bool {
-  if @plain is not none { return true }
+// Piped input is never asked, because its next line may be a jumper and not an answer.
+pub fn Keyboard.confirm(edit self, question: Str) -> Bool {
+  if not Terminal.is_terminal(:input) { return true }
+  if edit @plain is some(reader) { return confirm_plainly(edit reader, question) }
   terminal.prompt(screen => with screen_io.ScreenIo = screen {
     prompt.confirm(question, false) catch screen_io.Interrupted(_) { false }
   })
+}
+
+// Asks at a terminal that can't show the line editor.
+fn confirm_plainly(edit reader: io.Reader, question: Str) -> Bool {
+  Console.print("{question} [y/N]")
+  while reader.read_line() is some(reply) {
+    match reply.utf8_lossy().trim().lower_ascii() {
+      "y" | "yes" => return true
+      "n" | "no" | "" => return false
+      else => Console.print("Type y or n.")
+    }
+  }
+
+  false
 }
 
 // Completes a command in the first word, and a port in any other. Labels aren't completed, since
