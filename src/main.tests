@@ -363,11 +363,14 @@ test "a byte-order mark doesn't make a jumper mislabeled" with scenarios {
   })
 }
 
-test "a ruling can't be undone while that would change nothing" with scenarios {
+test "a ruling can be undone once its rival is removed" with scenarios {
   with_tool(() => {
     _ = answers(["X1 A:3 B:3", "Z A:1 B:1", "reclassify 1", "remove 2"], exit_code: 3)
-    expect answers(["reclassify 1"], exit_code: 3).contains("Refused: #1 isn't disputed.")
-    expect answers(["Z A:1 B:1", "reclassify 1", "done"]).contains("now #3 mislabeled")
+    process = start_command(arguments, has_terminal: true)
+    press(process, "reclassify 1\r", "Undo the ruling on #1?")
+    press(process, "y\r", "#1 moved: X1 A:3 B:3 (order WO-1 has the ends A:1 B:1)\r\n")
+    press(process, "reclassify 1\r", "Refused: #1 isn't disputed.")
+    press(process, "Z A:1 B:1\r", "#3 mislabeled")
   })
 }
 
