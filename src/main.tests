@@ -311,6 +311,16 @@ test "all that's printed and saved agrees with the model, over a pause and a reo
   })
 }
 
+test "whatever follows a ruling, reclassifying agrees with the model" (actions: Actions)
+    with scenarios {
+  with_tool(() => {
+    var cage = Model.new(three_orders)
+    write_file("inventory.csv", cage.inventory_csv())
+    ruled: List<Action> = [:find(0, 1, 2), :find_at_record(0, none), :reclassify(0)]
+    check_sitting(edit cage, ruled + actions + [:reclassify(0)], is_done: true)
+  })
+}
+
 // Each of these has a line in the answer that begins with #, and is saved just as it's typed.
 const four_steps: List<Text> = ["X2 A:1 B:1\n", "- A:3 B:1\n", "reclassify 1\n", "remove 2\n"]
 

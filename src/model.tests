@@ -93,7 +93,7 @@ pub data Verdict {
   class: Text,
   record: Int?,
   disputed: Int?,
-  is_ruled: Bool,
+  is_trusted: Bool,
 }
 
 fn class_of(cable: Cable, record: Cable) -> Text {
@@ -119,7 +119,7 @@ pub fn Model.verdicts(self) -> List<Verdict> {
       class,
       record,
       disputed: if named == record { none } else { named },
-      is_ruled: entry.is_trusted and class == "moved",
+      is_trusted: entry.is_trusted,
     }
   })
 }

@@ -11,7 +11,11 @@ fn described(cable: Cable, letter: Str) -> Text {
 
 fn remark(verdict: Verdict) -> Text {
   if verdict.disputed is some(at) { return "disputed, as it has the label of order {at}" }
-  if verdict.is_ruled { "reclassified by the technician" } else { "" }
+  if verdict.is_trusted and verdict.class == "moved" {
+    "reclassified by the technician"
+  } else {
+    ""
+  }
 }
 
 fn jumper_line(cage: Model, verdict: Verdict) -> Text {
@@ -73,7 +77,12 @@ pub fn exchange(edit cage: Model, action: Action) -> Exchange? {
 
   was = before.first_where(verdict => verdict.number == number)
   subject = after.filter(verdict => verdict.number == number)
-  if was is some(earlier) and subject.any(verdict => verdict.class == earlier.class) {
+
+  // A ruling can be made on a disputed jumper, and can always be undone.
+  if action is :reclassify(_)
+      and was is some(earlier)
+      and earlier.disputed is none
+      and not earlier.is_trusted {
     return Exchange { typed, answer: ["Refused: #{number} isn't disputed."], is_refused: true }
   }
 
