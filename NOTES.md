@@ -27,8 +27,8 @@
 ## Other rules
 - A jumper is disputed if it has a record's label but wasn't matched to that record, and nobody
   found that record exactly as ordered. Reclassifying it replaces any earlier ruling on that label.
-- `reclassify` is refused if it wouldn't change the jumper's class. So a ruling stays once its rival
-  is removed, and can be undone only when there's a rival again.
+- `reclassify` is refused unless the jumper is disputed or has a ruling to undo. A ruling stays until
+  it's undone or replaced, even if its rival is removed or its record is found as ordered.
 - A later step can change an earlier jumper's class, and the answer to that step says so.
 - A jumper that's typed twice counts as two, so both of its ports are in conflict until one is
   removed. A removed jumper's number isn't used again.

@@ -101,16 +101,20 @@ fn Session.finish(self) {
   say(["The findings are saved in {@folder.findings_path()}."])
 }
 
-// Tries the step on a copy first, and takes it only if it changes the jumper's class and the
-// technician agrees to what follows from it.
+// Tries the step on a copy first, and takes it only if it changes the jumper's class or undoes a
+// ruling, and the technician agrees to what follows from it.
 fn Session.reclassify(edit self, number: Int) {
   var trial = copy @audit
   change = trial.apply(:reclassify(number))
-  if trial.class_of(change.subject) == @audit.class_of(change.subject) {
+  question = if trial.class_of(change.subject) != @audit.class_of(change.subject) {
+    report.reclassify_question(trial, change)
+  } else if @audit.jumper(change.subject).trusts_label {
+    "Undo the ruling on #{number}?"
+  } else {
     fail Refusal { reason: "#{number} isn't disputed" }
   }
 
-  if @keyboard.confirm(report.reclassify_question(trial, change)) {
+  if @keyboard.confirm(question) {
     @take_step(:reclassify(number))
   } else {
     say(["Nothing is changed."])
