@@ -22,3 +22,8 @@ test "a record that can't be audited is refused" {
 }
 
 test "records may share an order or one port" { expect problem_with("WO-1,X3,A,1,B,3") == "none" }
+
+test "two columns that aren't used may have the same name" {
+  sheet = "order,label,a_panel,a_port,Type,b_panel,b_port,Type\nWO-1,X1,A,1,LC,B,1,SC\n"
+  expect Inventory.read(sheet, sample_room()).records.size() == 1
+}
