@@ -38,7 +38,8 @@
 - A jumper or a record is refused if it names a port that the room doesn't have, or the same port
   at both ends. To record an unlisted port, pause the walk and add it to the panels.
 - The inventory is refused if a cell is blank, or two records have the same label or the same two
-  ends. Records may share an order, or one port. In both files, other columns are ignored.
+  ends. Records may share an order, or one port. In both files, other columns are ignored, even if
+  two of them have the same name.
 - A piped line may end in LF, CR LF or CR.
 - A resumed walk is compared with the files as they are then. It's refused if one of its jumpers is
   in a port that the panels no longer have. Put the port back, or add `remove N` to steps.txt.
