@@ -32,3 +32,8 @@ test "completion offers the panels, and then one panel's ports" {
   expect room.completions("s") == ["SW:Gi1"]
   expect room.completions("x") == []
 }
+
+test "a panel that's written in two cases completes to its ports" {
+  room = Room.read("panel,port\nSW,1\nsw,2\n")
+  expect room.completions("sw:") == ["SW:1", "sw:2"]
+}
