@@ -37,3 +37,33 @@ test "a panel that's written in two cases completes to its ports" {
   room = Room.read("panel,port\nSW,1\nsw,2\n")
   expect room.completions("sw:") == ["SW:1", "sw:2"]
 }
+
+type Name = (u8, u8?, u8?)
+
+// With so few characters, names often begin alike or differ only in case.
+fn spelled(name: Name) -> Text {
+  characters: List<Text> = ["A", "a", "1", ":", "é", "É"]
+  picks: List<u8?> = [name.0, name.1, name.2]
+  picks.filter_map(pick => characters[Int(try pick) % characters.size]).join("")
+}
+
+test "whatever part of a port's name is typed, Tab adds to it and leads to the port" (
+  ports: List<(Name, Name)>,
+) {
+  var text = "panel,port\n"
+  for (panel, port) in ports {
+    longer = "{text}{spelled(panel)},{spelled(port)}\n"
+    _ = Room.read(longer) catch _ { continue }  // It's listed already.
+    text = longer
+  }
+
+  room = Room.read(text)
+  for name, _ in room.ports {
+    for (at, _) in unicode.char_indices(name) {
+      typed = name[..at]
+      offered = room.completions(typed).map(each => unicode.name_key(each))
+      expect offered.all(each => each.starts_with(typed)) and Set.of(offered).size == offered.size
+      expect offered.any(each => each.size > typed.size and name.starts_with(each))
+    }
+  }
+}
