@@ -30,18 +30,21 @@ fn one_word(name: Str) -> Text { unicode.words(name).join("_") }
 // Returns the port that has this full name, in either case.
 pub fn Room.find(self, name: Str) -> Port? { @ports.get(unicode.name_key(name))?.port }
 
-// Returns the ports whose names begin like this, or just their panels if there are several.
+// Returns the ports whose names begin like this. If there's a choice, a panel that isn't typed in
+// full yet stands for its ports.
 pub fn Room.completions(self, typed: Str) -> List<Text> {
   prefix = unicode.name_key(typed)
-  var panels = Set<Text>(), ports = List<Text>()
+  var choices = Map<Text, Text>(), ports = List<Text>()
   for key, listing in @ports {
     if key.starts_with(prefix) {
-      _ = panels.add(listing.panel)
+      is_panel_typed = prefix.starts_with(unicode.name_key(listing.panel))
+      choice = if is_panel_typed { listing.port } else { listing.panel }
+      _ = choices.get_or_insert(unicode.name_key(choice), choice)
       ports.push(listing.port)
     }
   }
 
-  if panels.size > 1 { panels.keys() } else { ports }
+  if choices.size > 1 { choices.values() } else { ports }
 }
 
 pub type BadEnds = unknown_port(Text) | same_port(Port)
