@@ -48,6 +48,9 @@ fn load<T: Owned>(path: Path, parse: fn(Str) -> T fails BadLine) -> T {
 }
 
 fn run(options: Options) -> u8 {
+  // The exit code says that the findings are saved only if they are.
+  claim if succeeds and result <= 1 { session.Session.finish returned _ }
+
   room = load(options.panels.path(), text => Room.read(text))
   ordered = load(options.inventory.path(), text => Inventory.read(text, room))
   folder = WalkFolder.open(options.walk.path(), [options.panels.path(), options.inventory.path()])

@@ -25,6 +25,8 @@ pub fn Session.new(take room: Room, take audit: Audit, take folder: WalkFolder) 
 }
 
 pub fn Session.run(edit self) -> Ending {
+  claim if succeeds and result == :done { Session.finish returned _ }
+
   ordered = @audit.inventory.records.size().with_noun("ordered connection", "ordered connections")
   say(["{ordered}. Type each jumper as LABEL PANEL:PORT PANEL:PORT, or type help."])
   if @audit.walk.jumpers.size() > 0 { say(["Going on with this walk: {report.totals(@audit)}"]) }

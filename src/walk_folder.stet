@@ -14,7 +14,7 @@ pub fn WalkFolder.open(take path: Path, inputs: [Path]) -> WalkFolder {
   // A walk starts empty only if it has no steps.txt, since the next save replaces that file.
   claim if succeeds {
     (any io.read_text(from, _) returned text {
-      from == result.steps_path() and text == result.steps
+      from == steps_file(result) and text == result.steps
     }) or (result.steps == "" and io.read_text failed io.Error { reason: :missing, .. })
   }
 
@@ -36,6 +36,11 @@ pub fn WalkFolder.open(take path: Path, inputs: [Path]) -> WalkFolder {
 
 pub fn WalkFolder.steps_path(self) -> Path { "{@path}/steps.txt" }
 
+// The claims spell out the files' names, so that they don't rest on the code that makes the paths.
+fn steps_file(folder: WalkFolder) -> Path { "{folder.path}/steps.txt" }
+
+fn findings_file(folder: WalkFolder) -> Path { "{folder.path}/findings.csv" }
+
 // `after` is all of `before`, and then this as a line of its own.
 pub spec fn adds_line(before: [u8], after: [u8], line: [u8]) -> Bool {
   if before.size == 0 or before.last() == '\n' {
@@ -47,7 +52,7 @@ pub spec fn adds_line(before: [u8], after: [u8], line: [u8]) -> Bool {
 
 // steps.txt has been looked at, and holds no steps but the ones that this run knows of.
 spec fn found_no_other_steps(folder: WalkFolder) -> Bool {
-  (any io.read_text(from, _) returned text { from == folder.steps_path() and text == folder.steps })
+  (any io.read_text(from, _) returned text { from == steps_file(folder) and text == folder.steps })
     or io.read_text failed io.Error { reason: :missing, .. }
 }
 
@@ -69,10 +74,11 @@ fn WalkFolder.check_for_other_steps(self) {
 pub fn WalkFolder.save_step(edit self, line: Str) {
   claim if succeeds { adds_line(old @steps, @steps, line) and io.save returned _ }
   claim before io.save(path, saved, durable) {
-    path == (old self).steps_path() and adds_line(old @steps, saved, line) and durable
+    path == steps_file(old self) and adds_line(old @steps, saved, line) and durable
   }
 
   claim before io.save(_, _, _) { found_no_other_steps(old self) }
+  claim never uses files except [files.read, io.save]
 
   @check_for_other_steps()
   if not @steps.is_empty() and not @steps.ends_with("\n") { @steps.add("\n") }
@@ -85,10 +91,11 @@ pub fn WalkFolder.findings_path(self) -> Path { "{@path}/findings.csv" }
 pub fn WalkFolder.save_findings(self, sheet: Str) {
   claim if succeeds { io.save returned _ }
   claim before io.save(path, saved, durable) {
-    path == @findings_path() and saved == sheet and durable
+    path == findings_file(self) and saved == sheet and durable
   }
 
   claim before io.save(_, _, _) { found_no_other_steps(self) }
+  claim never uses files except [files.read, io.save]
 
   @check_for_other_steps()
   io.save(@findings_path(), sheet)
