@@ -13,6 +13,19 @@
 - **Are there labels or orders that look like dates,** such as MAR12 or DEC-1? findings.csv has them
   as they are, and a spreadsheet may turn them into dates. We assume not, since the CSV writer's
   cure is a visible `'` before every label that has a digit.
+- **Do real labels have port names in them?** We assume that they may, so all before a line's last
+  two words is the label. But then two jumpers that run together on one line, as after two pastes
+  with no Enter between them, count as one with a long label. The first is called missing, and its
+  conflicts aren't seen. If no label has a port's name, such a line could be refused.
+- **Should piped or pasted lines after `done` or `quit` be reported?** They're never read, and
+  nothing says so. If two files that each end in `done` are piped in together, the second's jumpers
+  are called missing, and the exit code is 0. To warn, a run would have to wait for its input to
+  end.
+- **Should the findings list refused lines?** They don't, so the order of a jumper that was refused
+  looks missing. Exit code 1 warns of that only if the line was piped into the run that ends the
+  walk.
+- **Are a hyphen and a dash the same in a label?** We say no, so an inventory's X–4, with an en
+  dash, makes a jumper that's typed as X-4 mislabeled.
 
 ## Rules that must always hold
 1. Each found jumper gets exactly one class, and that class is true of it.
@@ -27,8 +40,8 @@
 ## Other rules
 - A jumper is disputed if it has a record's label but wasn't matched to that record, and nobody
   found that record exactly as ordered. Reclassifying it replaces any earlier ruling on that label.
-- `reclassify` is refused unless the jumper is disputed or has a ruling to undo. A ruling stays until
-  it's undone or replaced, even if its rival is removed or its record is found as ordered.
+- `reclassify` is refused unless the jumper is disputed or has a ruling to undo. A ruling stays
+  until it's undone or replaced, even if its rival is removed or its record is found as ordered.
 - A later step can change an earlier jumper's class, and the answer to that step says so.
 - A jumper that's typed twice counts as two, so both of its ports are in conflict until one is
   removed. A removed jumper's number isn't used again.
