@@ -571,3 +571,11 @@ test "at any terminal, a ruling is saved just if the reply is yes" with scenario
     expect read_file("walk/steps.txt") == "X2 A:1 B:1\n{ruling}"
   })
 }
+
+test "a piped run that pauses warns of a refused line" with scenarios {
+  with_tool(() => {
+    result = run_command(arguments, input: "X1 A:1 B:9\nX2 A:2 B:2\n")
+    expect result.exit_code == 3
+    expect result.stderr == "cagewalk: 1 line was refused, so the findings may be incomplete\n"
+  })
+}
