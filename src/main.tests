@@ -35,10 +35,18 @@ test "a file that can't be used is named" with scenarios {
 const greeting =
   "2 ordered connections. Type each jumper as LABEL PANEL:PORT PANEL:PORT, or type help.\n"
 
+// What a piped run says on standard error, if it refused this many lines.
+fn warning(refused: Int) -> Text {
+  if refused == 0 { return "" }
+  lines = if refused == 1 { "1 line was" } else { "{refused} lines were" }
+  "cagewalk: {lines} refused, so the findings may be incomplete\n"
+}
+
 // Types the lines, and returns what's printed after the greeting.
 fn answers(lines: [Str], exit_code: Int = 0) -> Text {
   result = run_command(arguments, input: lines.join("\n"))
-  expect result.exit_code == exit_code and result.stderr == ""
+  refused = result.stdout.lines().count(line => line.starts_with("Refused: "))
+  expect result.exit_code == exit_code and result.stderr == warning(refused)
   expect result.stdout.starts_with(greeting)
   result.stdout.trim_prefix(greeting).trim_end()
 }
@@ -259,7 +267,7 @@ test "a refused line fails a piped run, but not one at a terminal" with scenario
 // Runs the program once on these actions, and compares all that it prints and saves with the model.
 fn check_sitting(edit cage: Model, actions: [Action], is_done: Bool) {
   ordered = cage.ordered.size.with_noun("ordered connection", "ordered connections")
-  var typed = List<Text>(), is_any_refused = false
+  var typed = List<Text>(), refused = 0
   var printed: List<Text> = [
     "{ordered}. Type each jumper as LABEL PANEL:PORT PANEL:PORT, or type help.",
   ]
@@ -271,7 +279,7 @@ fn check_sitting(edit cage: Model, actions: [Action], is_done: Bool) {
     exchange = transcript.exchange(edit cage, action) else continue
     typed.push(exchange.typed)
     printed += exchange.answer
-    is_any_refused = is_any_refused or exchange.is_refused
+    refused += Int(exchange.is_refused)
   }
 
   totals = transcript.totals(cage)
@@ -289,7 +297,8 @@ fn check_sitting(edit cage: Model, actions: [Action], is_done: Bool) {
   sheet_before = read_file("walk/findings.csv")
   result = run_command(arguments, input: typed.join("\n"))
   expect result.stdout == printed.join("\n") + "\n"
-  expect result.exit_code == if is_done { Int(is_any_refused) } else { 3 }
+  expect result.exit_code == if is_done { Int(refused > 0) } else { 3 }
+  expect result.stderr == warning(refused)
   sheet = read_file("walk/findings.csv")
   if is_done {
     expect sheet is some(text) and csv.rows(text, ',')[1..] == transcript.sheet_rows(cage)
@@ -577,5 +586,23 @@ test "a piped run that pauses warns of a refused line" with scenarios {
     result = run_command(arguments, input: "X1 A:1 B:9\nX2 A:2 B:2\n")
     expect result.exit_code == 3
     expect result.stderr == "cagewalk: 1 line was refused, so the findings may be incomplete\n"
+  })
+}
+
+test "however a run ends, it warns of refused lines just if they were piped in" with scenarios {
+  with_tool(() => {
+    mistake = each("X1 A:1 B:9\n", "X1 A:1 a:1\n", "X1\n", "remove 9\n", "reclassify 1\n")
+    refused = each(0..=2)
+    ending = each("done\n", "quit\n", "")
+    typed = "X2 A:2 B:2\n{mistake.repeat(refused)}{ending}"
+    result = run_command(arguments, input: typed)
+    expect result.stderr == warning(refused)
+    expect result.exit_code == if ending == "done\n" { Int(refused > 0) } else { 3 }
+
+    process = start_command("panels.csv inventory.csv other", has_terminal: true)
+    process.type_text(typed.replace("\n", "\r") + "\u{4}")
+    expect process.wait_for_exit(1s) == if ending == "done\n" { 0 } else { 3 }
+    expect process.terminal_output().count("Refused: ") == refused
+    expect not process.terminal_output().contains("cagewalk:")
   })
 }
