@@ -21,9 +21,6 @@
   nothing says so. If two files that each end in `done` are piped in together, the second's jumpers
   are called missing, and the exit code is 0. To warn, a run would have to wait for its input to
   end.
-- **Should the findings list refused lines?** They don't, so the order of a jumper that was refused
-  looks missing. Exit code 1 warns of that only if the line was piped into the run that ends the
-  walk.
 - **Are a hyphen and a dash the same in a label?** We say no, so an inventory's X–4, with an en
   dash, makes a jumper that's typed as X-4 mislabeled.
 

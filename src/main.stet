@@ -56,18 +56,18 @@ fn run(options: Options) -> u8 {
   folder = WalkFolder.open(options.walk.path(), [options.panels.path(), options.inventory.path()])
   so_far = in_file(folder.steps_path(), () => commands.replay(folder.steps, room))
   var conversation = Session.new(room, Audit.new(ordered, so_far), folder)
-  if conversation.run() is :paused { return 3 }
+  is_paused = conversation.run() is :paused
 
   // Nobody may have seen a piped line being refused, and its jumper would then look missing.
   if conversation.refused > 0 and not Terminal.is_terminal(:input) {
     lines = conversation.refused.with_noun("line was", "lines were")
     return io.report(
-      1,
+      if is_paused { 3 } else { 1 },
       "cagewalk: {system.unquoted_line(lines)} refused, so the findings may be incomplete",
     )
   }
 
-  0
+  if is_paused { 3 } else { 0 }
 }
 
 fn main() -> u8 {
