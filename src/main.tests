@@ -32,9 +32,6 @@ test "a file that can't be used is named" with scenarios {
   })
 }
 
-const greeting =
-  "2 ordered connections. Type each jumper as LABEL PANEL:PORT PANEL:PORT, or type help.\n"
-
 // What a piped run says on standard error, if it refused this many lines.
 fn warning(refused: Int) -> Text {
   if refused == 0 { return "" }
@@ -43,7 +40,9 @@ fn warning(refused: Int) -> Text {
 }
 
 // Types the lines, and returns what's printed after the greeting.
-fn answers(lines: [Str], exit_code: Int = 0) -> Text {
+fn answers(lines: [Str], exit_code: Int = 0, orders: Int = 2) -> Text {
+  greeting =
+    "{orders} ordered connections. Type each jumper as LABEL PANEL:PORT PANEL:PORT, or type help.\n"
   result = run_command(arguments, input: lines.join("\n"))
   refused = result.stdout.lines().count(line => line.starts_with("Refused: "))
   expect result.exit_code == exit_code and result.stderr == warning(refused)
@@ -604,5 +603,44 @@ test "however a run ends, it warns of refused lines just if they were piped in" 
     expect process.wait_for_exit(1s) == if ending == "done\n" { 0 } else { 3 }
     expect process.terminal_output().count("Refused: ") == refused
     expect not process.terminal_output().contains("cagewalk:")
+  })
+}
+
+// The README's cage, with these labels on its four orders and this between PP and a panel's letter.
+fn write_cage(labels: [Str] = ["XC-1", "XC-2", "XC-3", "XC-4"], hyphen: Str = "-") {
+  var panels = "panel,port\n", orders: Text = inventory_header
+  for letter in ["A", "B"] {
+    for port in 1..=6 { panels.add("PP{hyphen}{letter},{port}\n") }
+  }
+
+  for at, label in labels {
+    orders.add("WO-{101 + at},{label},PP-A,{at + 1},PP-B,{at + 1}\n")
+  }
+
+  write_file("panels.csv", panels)
+  write_file("inventory.csv", orders)
+}
+
+test "two jumpers that run together on one line are refused" with scenarios {
+  with_tool(() => {
+    write_cage()
+    typed = """
+      XC-3 PP-A:3 PP-B:1
+      XC-1 PP-A:1 PP-B:1XC-2 PP-A:2 PP-B:2
+      XC-1 PP-A:1 PP-B:1
+      XC-2 PP-A:2 PP-B:2
+      done
+      """
+    expect answers(typed.lines(), exit_code: 1, orders: 4) == """
+      #1 moved: XC-3 PP-A:3 PP-B:1 (order WO-103 has the ends PP-A:3 PP-B:3)
+      Refused: the label has the port PP-A:1 in it; type one jumper on a line, or join the label's words with _.
+      #2 matched: XC-1 PP-A:1 PP-B:1 (order WO-101)
+        CONFLICT: PP-B:1 is claimed by #1, #2
+      #3 matched: XC-2 PP-A:2 PP-B:2 (order WO-102)
+      missing: XC-4 PP-A:4 PP-B:4 (order WO-104)
+      CONFLICT: PP-B:1 is claimed by #1, #2
+      2 matched, 0 mislabeled, 1 moved, 0 unordered; 1 missing; 1 port in conflict.
+      The findings are saved in walk/findings.csv.
+      """
   })
 }
