@@ -1,6 +1,7 @@
 // The lines that a technician can type.
 import unicode
 import ./cabling { Ends, Label, label_text }
+import ./inventory { Inventory }
 import ./room { BadEnds, Room }
 import ./sheet { BadLine, visible }
 import ./walk { Step, Walk }
@@ -59,6 +60,13 @@ fn parse_jumper(words: [Str], find_ends: fn(Str, Str) -> Ends fails BadEnds) -> 
   at = words.size - 2
   ends = find_ends(words[at], words[at + 1]) catch e { fail Refusal { reason: e.message() } }
   :add(Label.read(words[..at].join(" ")), ends)
+}
+
+// The label has a port after its first word, and isn't a record's. So it may be a whole jumper that
+// ran into the next one's label.
+pub spec fn may_hide_jumper(label: Label, room: Room, inventory: Inventory) -> Bool {
+  inventory.with_label(label) is none
+    and any at, word in unicode.words(label.text) { at > 0 and room.find(word) is not none }
 }
 
 // Returns a line that `parse` reads as this step.

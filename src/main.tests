@@ -644,3 +644,38 @@ test "two jumpers that run together on one line are refused" with scenarios {
       """
   })
 }
+
+// Each word that a label may have, and the sample room's port that it names.
+const label_words: List<(Text, Text?)> = [
+  ("A:1", "A:1"),
+  ("b:2", "B:2"),
+  ("B:\u{200b}4", "B:4"),
+  ("-", none),
+  ("to", none),
+  ("C:1", none),
+  ("to_A:1", none),
+  ("B:1X2", none),
+]
+
+type LabelWords = List<u8> where 1 <= it.size <= 5
+
+test "a label is refused just if it has a port after its first word and isn't a record's" (
+  picks: LabelWords,
+  is_ordered: Bool,
+) with scenarios {
+  with_tool(() => {
+    words = picks.map(at => label_words[Int(at) % label_words.size])
+    label = words.map(word => word.0).join(each(" ", "\t\u{a0}"))
+
+    // Unless the label is ordered, a record's label only begins with it.
+    ordered = if is_ordered and label != "-" { label } else { "{label} 2" }
+    write_file("inventory.csv", inventory_csv + "WO-3,{ordered.upper_ascii()},A,3,B,3\n")
+    printed = answers(["{label} A:4 B:1"], exit_code: 3, orders: 3)
+    if not is_ordered and words[1..].filter_map(word => word.1).first() is some(port) {
+      expect printed.starts_with("Refused: the label has the port {port} in it; ")
+      expect read_file("walk/steps.txt") is none
+    } else {
+      expect printed.starts_with("#1 ")
+    }
+  })
+}

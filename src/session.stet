@@ -133,6 +133,13 @@ fn Session.take_step(edit self, step: Step) {
     adds_line(old @folder.steps, @folder.steps, commands.line_for(step))
   }
 
+  // No jumper is saved, or answered for, with another in its label.
+  claim before WalkFolder.save_step(_, _) {
+    if step is :add(some(label), _) {
+      not commands.may_hide_jumper(label, old @room, old @audit.inventory)
+    }
+  }
+
   // The answer is about this step, and about the walk as it is afterward.
   claim if succeeds {
     any Audit.apply(_, taken) returned made {
