@@ -13,10 +13,6 @@
 - **Are there labels or orders that look like dates,** such as MAR12 or DEC-1? findings.csv has them
   as they are, and a spreadsheet may turn them into dates. We assume not, since the CSV writer's
   cure is a visible `'` before every label that has a digit.
-- **Do real labels have port names in them?** We assume that they may, so all before a line's last
-  two words is the label. But then two jumpers that run together on one line, as after two pastes
-  with no Enter between them, count as one with a long label. The first is called missing, and its
-  conflicts aren't seen. If no label has a port's name, such a line could be refused.
 - **Should piped or pasted lines after `done` or `quit` be reported?** They're never read, and
   nothing says so. If two files that each end in `done` are piped in together, the second's jumpers
   are called missing, and the exit code is 0. To warn, a run would have to wait for its input to
@@ -33,6 +29,8 @@
    typed before or after it.
 6. Nobody is sent after a missing connection whose label or ends are on a jumper called unordered.
 7. A jumper that the tool has answered for is never lost, even if the power fails.
+8. A typed label with a port after its first word is never accepted, unless the inventory has that
+   label.
 
 ## Other rules
 - A jumper is disputed if it has a record's label but wasn't matched to that record, and nobody
@@ -47,6 +45,7 @@
   such as zero-width spaces and soft hyphens, are dropped from the files and the typed lines.
 - A jumper or a record is refused if it names a port that the room doesn't have, or the same port
   at both ends. To record an unlisted port, pause the walk and add it to the panels.
+- A line that has both bad ends and a port in its label is refused for its ends.
 - The inventory is refused if a cell is blank, or two records have the same label or the same two
   ends. Records may share an order, or one port. In both files, other columns are ignored, even if
   two of them have the same name.

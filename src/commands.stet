@@ -69,6 +69,19 @@ pub spec fn may_hide_jumper(label: Label, room: Room, inventory: Inventory) -> B
     and any at, word in unicode.words(label.text) { at > 0 and room.find(word) is not none }
 }
 
+// This is for new lines alone, so that saved steps open whatever the files now say of their labels.
+pub fn check_label(label: Label, room: Room, inventory: Inventory) {
+  claim fails == may_hide_jumper(label, room, inventory)
+
+  if inventory.with_label(label) is not none { return }
+  for at, word in unicode.words(label.text) {
+    if at > 0 and room.find(word) is some(port) {
+      advice = "type one jumper on a line, or join the label's words with _"
+      fail Refusal { reason: "the label has the port {port} in it; {advice}" }
+    }
+  }
+}
+
 // Returns a line that `parse` reads as this step.
 pub fn line_for(step: Step) -> Text {
   match step {

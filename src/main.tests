@@ -679,3 +679,72 @@ test "a label is refused just if it has a port after its first word and isn't a 
     }
   })
 }
+
+test "a label may begin with a port or join one on, and bad ends are named first" with scenarios {
+  with_tool(() => {
+    write_cage()
+    typed = """
+      - pp-b:1 pp-a:1 XC-2 PP-A:2 PP-B:2
+      XC-1 PP-A:1 PP-A:2 PP-B:9
+      PP-B:5 PP-A:5 PP-B:5
+      TO_PP-B:6 PP-A:6 PP-B:6
+      TO PP-C:4 PP-A:4 PP-B:4
+      quit
+      """
+    expect answers(typed.lines(), exit_code: 3, orders: 4) == """
+      Refused: the label has the port PP-B:1 in it; type one jumper on a line, or join the label's words with _.
+      Refused: the room has no port PP-B:9.
+      #1 unordered: PP-B:5 PP-A:5 PP-B:5
+      #2 unordered: TO_PP-B:6 PP-A:6 PP-B:6
+      #3 mislabeled: TO PP-C:4 PP-A:4 PP-B:4 (order WO-104 has the label XC-4)
+      The walk is paused. Run the same command to go on, and type done to end it.
+      """
+  })
+}
+
+test "a record's label may name ports" with scenarios {
+  with_tool(() => {
+    write_cage(["PP-A:1 TO PP-B:1", "PP-A:2 TO PP-B:2", "XC-3", "XC-4"])
+    typed = """
+      pp-a:1 to pp-b:1 PP-A:1 PP-B:1
+      PP-A:2 TO PP-B:2 PP-A:2 PP-B:5
+      PP-A:3 TO PP-B:3 PP-A:3 PP-B:3
+      done
+      """
+    expect answers(typed.lines(), exit_code: 1, orders: 4) == """
+      #1 matched: pp-a:1 to pp-b:1 PP-A:1 PP-B:1 (order WO-101)
+      #2 moved: PP-A:2 TO PP-B:2 PP-A:2 PP-B:5 (order WO-102 has the ends PP-A:2 PP-B:2)
+      Refused: the label has the port PP-B:3 in it; type one jumper on a line, or join the label's words with _.
+      missing: XC-3 PP-A:3 PP-B:3 (order WO-103)
+      missing: XC-4 PP-A:4 PP-B:4 (order WO-104)
+      1 matched, 0 mislabeled, 1 moved, 0 unordered; 2 missing; 0 ports in conflict.
+      The findings are saved in walk/findings.csv.
+      """
+  })
+}
+
+test "a saved step opens, though its label would now be refused" with scenarios {
+  with_tool(() => {
+    write_cage()
+    write_file("walk/steps.txt", "TO PP-B:2 PP-A:2 PP-B:2\n")
+    expect answers(["list", "XC-3 PP-A:3 PP-B:3", "done"], orders: 4) == """
+      Going on with this walk: 0 matched, 1 mislabeled, 0 moved, 0 unordered; 3 missing; 0 ports in conflict.
+      #1 mislabeled: TO PP-B:2 PP-A:2 PP-B:2 (order WO-102 has the label XC-2)
+      0 matched, 1 mislabeled, 0 moved, 0 unordered; 3 missing; 0 ports in conflict.
+      #2 matched: XC-3 PP-A:3 PP-B:3 (order WO-103)
+      missing: XC-1 PP-A:1 PP-B:1 (order WO-101)
+      missing: XC-4 PP-A:4 PP-B:4 (order WO-104)
+      1 matched, 1 mislabeled, 0 moved, 0 unordered; 2 missing; 0 ports in conflict.
+      The findings are saved in walk/findings.csv.
+      """
+  })
+}
+
+test "at a terminal, two pastes with no Enter between them are refused" with scenarios {
+  with_tool(() => {
+    process = start_command(arguments, has_terminal: true)
+    pastes = "\u{1b}[200~X1 A:1 B:1\u{1b}[201~\u{1b}[200~X2 A:2 B:2\u{1b}[201~"
+    press(process, "{pastes}\r", "Refused: the label has the port A:1 in it")
+    press(process, "X2 A:2 B:2\r", "#1 matched")
+  })
+}

@@ -149,6 +149,7 @@ fn Session.take_step(edit self, step: Step) {
     }
   }
 
+  if step is :add(some(label), _) { commands.check_label(label, @room, @audit.inventory) }
   change = @audit.apply(step)
   @folder.save_step(commands.line_for(step))
   say(report.change_lines(@audit, change))
