@@ -748,3 +748,54 @@ test "at a terminal, two pastes with no Enter between them are refused" with sce
     press(process, "X2 A:2 B:2\r", "#1 matched")
   })
 }
+
+test "a dash in a label is taken for a hyphen, and shown as it was written" with scenarios {
+  with_tool(() => {
+    write_cage(["XC\u{2011}1", "XC\u{2013}2", "XC-3", "XC\u{2010}4"])
+    typed = """
+      XC-1 PP-A:1 PP-B:1
+      XC-2 PP-A:2 PP-B:5
+      XC\u{2212}3 PP-A:3 PP-B:3
+      \u{2014} PP-A:6 PP-B:6
+      done
+      """
+    expect answers(typed.lines(), orders: 4) == """
+      #1 matched: XC-1 PP-A:1 PP-B:1 (order WO-101)
+      #2 moved: XC-2 PP-A:2 PP-B:5 (order WO-102 has the ends PP-A:2 PP-B:2)
+      #3 matched: XC\u{2212}3 PP-A:3 PP-B:3 (order WO-103)
+      #4 unordered: - PP-A:6 PP-B:6
+      missing: XC\u{2010}4 PP-A:4 PP-B:4 (order WO-104)
+      2 matched, 0 mislabeled, 1 moved, 1 unordered; 1 missing; 0 ports in conflict.
+      The findings are saved in walk/findings.csv.
+      """
+  })
+}
+
+test "a dash in a port is taken for a hyphen, and shown as the panels spell it" with scenarios {
+  with_tool(() => {
+    write_cage(hyphen: "\u{2013}")
+    typed = """
+      XC-1 PP-A:1 PP-B:1
+      XC-2 PP\u{2014}A:2 pp\u{2011}b:1
+      XC-3 PP-A:3 PP\u{2013}A:3
+      XC-3 PP\u{2212}A:3 PP-B:3 XC-4 PP-A:4 PP-B:4
+      quit
+      """
+    expect answers(typed.lines(), exit_code: 3, orders: 4) == """
+      #1 matched: XC-1 PP\u{2013}A:1 PP\u{2013}B:1 (order WO-101)
+      #2 moved: XC-2 PP\u{2013}A:2 PP\u{2013}B:1 (order WO-102 has the ends PP\u{2013}A:2 PP\u{2013}B:2)
+        CONFLICT: PP\u{2013}B:1 is claimed by #1, #2
+      Refused: both ends are PP\u{2013}A:3.
+      Refused: the label has the port PP\u{2013}A:3 in it; type one jumper on a line, or join the label's words with _.
+      The walk is paused. Run the same command to go on, and type done to end it.
+      """
+  })
+}
+
+test "two records whose labels differ only by a dash are refused" with scenarios {
+  with_tool(() => {
+    write_cage(["XC-1", "XC\u{2013}1", "XC-3", "XC-4"])
+    expect run_command(arguments, input: "done\n")
+      == failure("inventory.csv, line 3: order WO-101 already has the label XC\u{2013}1")
+  })
+}
