@@ -1,4 +1,4 @@
-import ./samples { inventory_csv, sample_inventory, sample_room }
+import ./samples { dashes, inventory_csv, sample_inventory, sample_room }
 
 test "a record is found by its label or its ends" {
   inventory = sample_inventory()
@@ -26,4 +26,8 @@ test "records may share an order or one port" { expect problem_with("WO-1,X3,A,1
 test "two columns that aren't used may have the same name" {
   sheet = "order,label,a_panel,a_port,Type,b_panel,b_port,Type\nWO-1,X1,A,1,LC,B,1,SC\n"
   expect Inventory.read(sheet, sample_room()).records.size() == 1
+}
+
+test "a dash alone is no label" {
+  expect problem_with("WO-3,{each(dashes)},A,3,B,3") == "4: an order needs a label"
 }

@@ -5,7 +5,7 @@ import server/scenarios {
   power_loss, remove_file, set_disk_fault, read_file, run_command, start_command, write_file,
 }
 import ./model { Action, Model, Order, three_orders }
-import ./samples { inventory_csv, inventory_header, panels_csv }
+import ./samples { inventory_csv, inventory_header, panels_csv, with_dashes, with_hyphens }
 import ./transcript
 
 const arguments = "panels.csv inventory.csv walk"
@@ -797,5 +797,45 @@ test "two records whose labels differ only by a dash are refused" with scenarios
     write_cage(["XC-1", "XC\u{2013}1", "XC-3", "XC-4"])
     expect run_command(arguments, input: "done\n")
       == failure("inventory.csv, line 3: order WO-101 already has the label XC\u{2013}1")
+  })
+}
+
+// Goes on with a walk that has each class, a ruling, a conflict and refusals, with dashes in each
+// of its inputs. Returns the words of each line that's printed, with hyphens. They're sorted, since
+// a jumper's ends are shown in the order of their spelling.
+fn dashed_walk(picks: [List<u8>; 4]) -> List<List<Text>> {
+  panels = "panel,port\nP-A,1-1\nP-A,2\nP-A,3\nP-A,4\nP-B,1-1\nP-B,2\nP-B,3\nP-B,4\n"
+  orders = """
+    1,X-1,P-A,1-1,P-B,1-1
+    2,X-2,P-A,2,P-B,2
+    3,TO P-B:3,P-A,3,P-B,3
+    4,X--4,P-A,4,P-B,4
+    5,X-5,P-A,4,P-A,3
+    """
+  saved = "X-1 P-A:1-1 P-B:1-1\n- P-A:2 P-B:2\nx-2 P-A:3 P-B:3\nreclassify 3\n"
+  typed = """
+    to P-B:3 p-a:3 P-B:4
+    X-2 P-A:2 P-B:3
+    reclassify 5
+    - P-A:4 P-B:4
+    TO P-B:4 P-A:4 P-B:4
+    X-5 P-A:4 p-a:4
+    list
+    done
+    """
+  write_file("panels.csv", with_dashes(panels, picks[0]))
+  write_file("inventory.csv", inventory_header + with_dashes(orders, picks[1]))
+  write_file("walk/steps.txt", with_dashes(saved, picks[2]))
+  printed = with_hyphens(answers(with_dashes(typed, picks[3]).lines(), exit_code: 1, orders: 5))
+  lines: List<List<Text>> =
+    printed.lines().map(line => line.split_in(ascii_set(" ;)")).map(word => copy word).sorted())
+  lines.sorted()
+}
+
+test "dashes for hyphens make no difference, wherever they are" (picks: [List<u8>; 4])
+    with scenarios {
+  with_tool(() => {
+    _ = answers(["done"])
+    expect dashed_walk(picks) == dashed_walk([[], [], [], []])
   })
 }

@@ -1,3 +1,5 @@
+import ./samples { dashes, with_dashes, with_hyphens }
+
 test "a port is found in either case, and keeps the room's spelling" {
   room = Room.read("panel,port\nPP-A,1\n Rack 2 , Gi1/0/1\n")
   expect room.find("pp-a:1") == "PP-A:1"
@@ -65,5 +67,22 @@ test "whatever part of a port's name is typed, Tab adds to it and leads to the p
       expect offered.all(each => each.starts_with(typed)) and Set.of(offered).size == offered.size
       expect offered.any(each => each.size > typed.size and name.starts_with(each))
     }
+  }
+}
+
+test "ports that differ only by a dash are repeats" {
+  dash = each(dashes)
+  expect problem_with("panel,port\nP-A,1\nP{dash}A,1\n") == "3: P{dash}A:1 is listed twice"
+  expect problem_with("panel,port\nA,1{dash}1\nA,1-1\n") == "3: A:1-1 is listed twice"
+}
+
+test "dashes for hyphens make no difference to Tab" (in_panels: List<u8>, in_typed: List<u8>) {
+  panels = "panel,port\nP-A,1-1\nP-A,1-2\nP-A,2\nP-B,1\nP-B-C,1\nSW,1\n"
+  room = Room.read(with_dashes(panels, in_panels))
+  name = each("p-a:1-1", "P-B-C:1")
+  for size in 0..=name.size {
+    offered = room.completions(with_dashes(name[..size], in_typed))
+    expect offered.map(choice => with_hyphens(choice))
+      == Room.read(panels).completions(name[..size])
   }
 }

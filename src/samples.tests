@@ -23,3 +23,36 @@ pub fn walk_of(lines: [Str]) -> Walk {
   for line in lines { _ = found.apply(step_of(line)) }
   found
 }
+
+// A hyphen, and then each dash that's taken for one.
+pub const dashes: List<Text> = [
+  "-",
+  "\u{2010}",
+  "\u{2011}",
+  "\u{2012}",
+  "\u{2013}",
+  "\u{2014}",
+  "\u{2015}",
+  "\u{2212}",
+]
+
+// Writes the text's hyphens as these dashes in turn, going round as often as need be.
+pub fn with_dashes(plain: Str, picks: [u8]) -> Text {
+  if picks.is_empty() { return plain }
+  var text = ""
+  for at, piece in plain.split('-').list() {
+    if at > 0 {
+      text.add(dashes[Int(picks[(at - 1) % picks.size]) % dashes.size])
+    }
+
+    text.add(piece)
+  }
+
+  text
+}
+
+pub fn with_hyphens(text: Str) -> Text {
+  var plain: Text = text
+  for dash in dashes { plain = plain.replace(dash, "-") }
+  plain
+}
