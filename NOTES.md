@@ -17,8 +17,6 @@
   nothing says so. If two files that each end in `done` are piped in together, the second's jumpers
   are called missing, and the exit code is 0. To warn, a run would have to wait for its input to
   end.
-- **Are a hyphen and a dash the same in a label?** We say no, so an inventory's X–4, with an en
-  dash, makes a jumper that's typed as X-4 mislabeled.
 
 ## Rules that must always hold
 1. Each found jumper gets exactly one class, and that class is true of it.
@@ -31,6 +29,7 @@
 7. A jumper that the tool has answered for is never lost, even if the power fails.
 8. A typed label with a port after its first word is never accepted, unless the inventory has that
    label.
+9. Writing a hyphen as a dash never changes a jumper's class, or what's missing or in conflict.
 
 ## Other rules
 - A jumper is disputed if it has a record's label but wasn't matched to that record, and nobody
@@ -43,6 +42,10 @@
 - Labels and port names are compared without regard to case. A label may have spaces, and a run of
   them counts as one. A space in a panel's or a port's name is typed as `_`. Invisible characters,
   such as zero-width spaces and soft hyphens, are dropped from the files and the typed lines.
+- The dashes U+2010 to U+2015 and U+2212 compare as `-` in labels and in panels' and ports' names,
+  for Tab too. So two records' labels, or two ports, that differ only in case or dashes are refused
+  as repeats. A label is shown as it was written, and a port as the panels spell it. One dash alone
+  means no label, and is shown as `-`.
 - A jumper or a record is refused if it names a port that the room doesn't have, or the same port
   at both ends. To record an unlisted port, pause the walk and add it to the panels.
 - A line that has both bad ends and a port in its label is refused for its ends.

@@ -33,6 +33,13 @@ Ends is Shown {
   fn text(self) -> Text { "{@a} {@b}" }
 }
 
+// Labels and the names of panels and ports are compared by this key, which ignores case and takes
+// a dash or a minus sign for a hyphen.
+pub fn key_of(name: Str) -> Text {
+  pieces = unicode.split_where(name, char => char is '\u{2010}'..='\u{2015}' | '\u{2212}')
+  unicode.name_key(pieces.join("-"))
+}
+
 // `text` is for showing, and labels are compared by `key`.
 pub type Label { pub readonly text: Text, pub readonly key: Text }
 
@@ -42,8 +49,9 @@ const no_label = "-"
 // Returns none if the text is blank, or says that there's no label.
 pub fn Label.read(written: Str) -> Label? {
   text = unicode.words(written).join(" ")
-  if text.is_empty() or text == no_label { return none }
-  Label { text, key: unicode.name_key(text) }
+  key = key_of(text)
+  if text.is_empty() or key == no_label { return none }
+  Label { text, key }
 }
 
 pub fn label_text(label: Label?) -> Text { label?.text else no_label }

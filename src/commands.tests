@@ -36,6 +36,7 @@ test "any jumper that's accepted reads back the same" (label: Text) {
 // case or form changes.
 const awkward: List<Text> = [
   "-",
+  "\u{2013}",
   "remove",
   "reclassify",
   "done",

@@ -839,3 +839,12 @@ test "dashes for hyphens make no difference, wherever they are" (picks: [List<u8
     expect dashed_walk(picks) == dashed_walk([[], [], [], []])
   })
 }
+
+test "at a terminal, Tab takes a dash for a hyphen and keeps what's typed" with scenarios {
+  with_tool(() => {
+    write_file("panels.csv", panels_csv + "P\u{2013}A,1\nP\u{2014}A,2\nP\u{2013}B,1\n")
+    process = start_command(arguments, has_terminal: true)
+    press(process, "Z p-b\t P-A:1\r", "#1 unordered: Z P\u{2013}A:1 P\u{2013}B:1")
+    press(process, "Y A:3 p-a:\t2\r", "#2 unordered: Y A:3 P\u{2014}A:2")
+  })
+}

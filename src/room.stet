@@ -1,12 +1,12 @@
 // The room's panels and their ports.
 import unicode
-import ./cabling { Ends, Port }
+import ./cabling { Ends, Port, key_of }
 import ./sheet { BadLine }
 
 // `panel` is the start of the port's full name, up to and including the colon.
 data Listing { panel: Text, port: Port }
 
-// Ports are found by the `unicode.name_key` of their full names.
+// Ports are found by the `key_of` of their full names.
 pub type Room { ports: Map<Text, Listing> }
 
 // Reads a CSV file that has a row for each port.
@@ -14,7 +14,7 @@ pub fn Room.read(text: Str) -> Room {
   var ports = Map<Text, Listing>()
   sheet.each_row(text, ["panel", "port"], (line, cells) => {
     name = full_name(cells[0], cells[1])
-    key = unicode.name_key(name)
+    key = key_of(name)
     if ports.has(key) { fail BadLine { line, problem: "{name} is listed twice" } }
     ports[key] = Listing { panel: full_name(cells[0], ""), port: name }
   })
@@ -27,19 +27,19 @@ pub fn full_name(panel: Str, port: Str) -> Text { "{one_word(panel)}:{one_word(p
 
 fn one_word(name: Str) -> Text { unicode.words(name).join("_") }
 
-// Returns the port that has this full name, in either case.
-pub fn Room.find(self, name: Str) -> Port? { @ports.get(unicode.name_key(name))?.port }
+// Returns the port that has this full name, whatever its case and its dashes.
+pub fn Room.find(self, name: Str) -> Port? { @ports.get(key_of(name))?.port }
 
 // Returns the ports whose names begin like this. If there's a choice, a panel that isn't typed in
 // full yet stands for its ports.
 pub fn Room.completions(self, typed: Str) -> List<Text> {
-  prefix = unicode.name_key(typed)
+  prefix = key_of(typed)
   var choices = Map<Text, Text>(), ports = List<Text>()
   for key, listing in @ports {
     if key.starts_with(prefix) {
-      is_panel_typed = prefix.starts_with(unicode.name_key(listing.panel))
+      is_panel_typed = prefix.starts_with(key_of(listing.panel))
       choice = if is_panel_typed { listing.port } else { listing.panel }
-      _ = choices.get_or_insert(unicode.name_key(choice), choice)
+      _ = choices.get_or_insert(key_of(choice), choice)
       ports.push(listing.port)
     }
   }

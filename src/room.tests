@@ -42,9 +42,9 @@ test "a panel that's written in two cases completes to its ports" {
 
 type Name = (u8, u8?, u8?)
 
-// With so few characters, names often begin alike or differ only in case.
+// With so few characters, names often begin alike or differ only in case or dashes.
 fn spelled(name: Name) -> Text {
-  characters: List<Text> = ["A", "a", "1", ":", "é", "É"]
+  characters: List<Text> = ["A", "a", "1", ":", "é", "É", "-", "\u{2013}"]
   picks: List<u8?> = [name.0, name.1, name.2]
   picks.filter_map(pick => characters[Int(try pick) % characters.size]).join("")
 }
@@ -63,7 +63,7 @@ test "whatever part of a port's name is typed, Tab adds to it and leads to the p
   for name, _ in room.ports {
     for (at, _) in unicode.char_indices(name) {
       typed = name[..at]
-      offered = room.completions(typed).map(each => unicode.name_key(each))
+      offered = room.completions(typed).map(each => key_of(each))
       expect offered.all(each => each.starts_with(typed)) and Set.of(offered).size == offered.size
       expect offered.any(each => each.size > typed.size and name.starts_with(each))
     }
@@ -85,4 +85,9 @@ test "dashes for hyphens make no difference to Tab" (in_panels: List<u8>, in_typ
     expect offered.map(choice => with_hyphens(choice))
       == Room.read(panels).completions(name[..size])
   }
+}
+
+test "other marks aren't taken for a hyphen" {
+  room = Room.read("panel,port\nP-A,1\n")
+  expect room.find("P{each("_", "--", "\u{200f}", "\u{2016}", "\u{2211}", "\u{2213}")}A:1") is none
 }
