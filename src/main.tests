@@ -1,5 +1,6 @@
 // These tests run the real main on a simulated machine.
 import csv
+import file_details
 import server/scenarios {
   CommandResult, HostProcess, becomes_true, check_all_or_nothing, check_concurrent, read_file_bytes,
   power_loss, remove_file, set_disk_fault, read_file, run_command, start_command, write_file,
@@ -846,5 +847,22 @@ test "at a terminal, Tab takes a dash for a hyphen and keeps what's typed" with 
     process = start_command(arguments, has_terminal: true)
     press(process, "Z p-b\t P-A:1\r", "#1 unordered: Z P\u{2013}A:1 P\u{2013}B:1")
     press(process, "Y A:3 p-a:\t2\r", "#2 unordered: Y A:3 P\u{2014}A:2")
+  })
+}
+
+const same_file =
+  "cagewalk: walk/findings.csv and walk/steps.txt are one file, so the findings weren't saved\n"
+
+test "the findings aren't saved over the steps through a link" with scenarios {
+  with_tool(() => {
+    _ = answers(["X1 A:1 B:1"], exit_code: 3)
+    file_details.make_symlink("steps.txt", "walk/findings.csv")
+    result = run_command(arguments, input: "done\n")
+    expect read_file("walk/steps.txt") == "X1 A:1 B:1\n"
+    expect result.exit_code == 2 and result.stderr == same_file
+    expect not result.stdout.contains("The findings are saved")
+
+    remove_file("walk/findings.csv")
+    expect answers(["done"]).contains("1 matched")
   })
 }
