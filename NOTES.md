@@ -59,6 +59,9 @@
 - Only one run at a time can have a walk open.
 - If steps.txt is edited or replaced during a run, the run stops at its next step or `done`, and
   saves nothing more. If the file is only deleted, the next step saves all of it again.
+- If a symbolic link makes findings.csv and steps.txt one file, even one that isn't there yet,
+  `done` saves nothing and stops with exit code 2. Steps can still be taken. A hard link is allowed,
+  since a save replaces it and leaves the steps alone.
 - If a step can't be saved, the program stops, and the steps before it are kept.
 - findings.csv is written for a spreadsheet, so a cell that one would run as a formula, or change
   as a number, gets a `'` in front.

@@ -862,7 +862,7 @@ test "the findings aren't saved over the steps through a link" with scenarios {
     expect result.exit_code == 2 and result.stderr == same_file
     expect not result.stdout.contains("The findings are saved")
 
-    remove_file("walk/findings.csv")
+    io.remove("walk/findings.csv")
     expect answers(["done"]).contains("1 matched")
   })
 }
@@ -922,5 +922,15 @@ test "a hard link is no danger to the steps, since a save replaces it" with scen
     _ = answers(["done"])
     expect read_file("walk/steps.txt") == "X1 A:1 B:1\n"
     expect read_file("walk/findings.csv") is some(sheet) and sheet.contains("matched,1,X1")
+  })
+}
+
+test "on a disk that ignores case, a link to STEPS.TXT leads to the steps" with scenarios {
+  with_tool(() => {
+    scenarios.main_host().edit_disk(disk => { disk.ignores_case = true })
+    _ = answers(["X1 A:1 B:1"], exit_code: 3)
+    file_details.make_symlink("STEPS.TXT", "walk/findings.csv")
+    expect run_command(arguments, input: "done\n").stderr == same_file
+    expect read_file("walk/steps.txt") == "X1 A:1 B:1\n"
   })
 }

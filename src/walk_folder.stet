@@ -1,4 +1,5 @@
 // The folder in which a walk's files are kept.
+import file_details
 import io
 
 // Holds the folder's lock, so that two runs can't save over each other. `steps` is the text of
@@ -88,15 +89,39 @@ pub fn WalkFolder.save_step(edit self, line: Str) {
 
 pub fn WalkFolder.findings_path(self) -> Path { "{@path}/findings.csv" }
 
+// Both names have been followed through any links, and the findings' doesn't lead to the steps.
+spec fn found_files_apart(folder: WalkFolder) -> Bool {
+  any file_details.resolve_link(findings_name) returned findings {
+    any file_details.resolve_link(steps_name) returned steps {
+      findings_name == findings_file(folder)
+        and steps_name == steps_file(folder)
+        and io.is_within(findings, steps) returned false
+    }
+  }
+}
+
+// A save follows a link, even to a file that isn't there yet, which `io.is_same_file` would miss.
+// The paths that the links give are only compared, and never opened.
+fn WalkFolder.check_files_are_apart(self) {
+  findings = file_details.resolve_link(@findings_path())
+  steps = file_details.resolve_link(@steps_path())
+  if io.is_within(findings, steps) {
+    fail Unusable {
+      message: "{@findings_path()} and {@steps_path()} are one file, so the findings weren't saved",
+    }
+  }
+}
+
 pub fn WalkFolder.save_findings(self, sheet: Str) {
   claim if succeeds { io.save returned _ }
   claim before io.save(path, saved, durable) {
     path == findings_file(self) and saved == sheet and durable
   }
 
-  claim before io.save(_, _, _) { found_no_other_steps(self) }
+  claim before io.save(_, _, _) { found_no_other_steps(self) and found_files_apart(self) }
   claim never uses files except [files.read, io.save]
 
   @check_for_other_steps()
+  @check_files_are_apart()
   io.save(@findings_path(), sheet)
 }
