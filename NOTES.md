@@ -1,22 +1,7 @@
 # Notes
 
 ## Open questions about the spec
-- **A jumper that has one record's ends and another's label** fits both "mislabeled" and "moved".
-  We call it mislabeled and mark it as disputed, and the technician can reclassify it as moved.
-- **Two jumpers that fit one record.** An exact match gets it first, then a jumper that was
-  reclassified as moved, then one at its ends, and then one with its label. A tie goes to the one
-  typed first. The other is unordered, unless it fits another record.
-- **Is a conflict a fifth class?** We say no. Both jumpers keep their class, and the port is
-  reported as well.
-- **When does a walk end?** Only at `done`. If the input just stops, the walk is paused, since
-  a list of missing connections from half a walk would be wrong.
-- **Are there labels or orders that look like dates,** such as MAR12 or DEC-1? findings.csv has them
-  as they are, and a spreadsheet may turn them into dates. We assume not, since the CSV writer's
-  cure is a visible `'` before every label that has a digit.
-- **Should piped or pasted lines after `done` or `quit` be reported?** They're never read, and
-  nothing says so. If two files that each end in `done` are piped in together, the second's jumpers
-  are called missing, and the exit code is 0. To warn, a run would have to wait for its input to
-  end.
+None.
 
 ## Rules that must always hold
 1. Each found jumper gets exactly one class, and that class is true of it.
@@ -32,6 +17,13 @@
 9. Writing a hyphen as a dash never changes a jumper's class, or what's missing or in conflict.
 
 ## Other rules
+- A jumper that has one record's ends and another's label is mislabeled and disputed, and the
+  technician can reclassify it as moved.
+- If two jumpers fit one record, an exact match gets it first, then a jumper that was reclassified
+  as moved, then one at its ends, and then one with its label. A tie goes to the one typed first.
+  The other is unordered, unless it fits another record.
+- A conflict isn't a class. Both jumpers keep theirs, and the port is reported as well.
+- A walk ends only at `done`. If the input just stops, the walk is paused.
 - A jumper is disputed if it has a record's label but wasn't matched to that record, and nobody
   found that record exactly as ordered. Reclassifying it replaces any earlier ruling on that label.
 - `reclassify` is refused unless the jumper is disputed or has a ruling to undo. A ruling stays
@@ -64,4 +56,5 @@
   since a save replaces it and leaves the steps alone.
 - If a step can't be saved, the program stops, and the steps before it are kept.
 - findings.csv is written for a spreadsheet, so a cell that one would run as a formula, or change
-  as a number, gets a `'` in front.
+  as a number, gets a `'` in front. Labels and orders that look like dates, such as MAR12 or DEC-1,
+  are saved as they are.
