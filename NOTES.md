@@ -11,26 +11,45 @@ None.
 5. A connection that was found just as it was ordered is reported as a match, whatever else was
    typed before or after it.
 6. Nobody is sent after a missing connection whose label or ends are on a jumper called unordered.
-7. A jumper that the tool has answered for is never lost, even if the power fails.
+7. A jumper that the tool has answered for is never lost, even if the power fails. Nor is an end,
+   unless its jumper is removed. Two untraced jumpers that are traced as one keep both their ends.
 8. A typed label with a port after its first word is never accepted, unless the inventory has that
    label.
 9. Writing a hyphen as a dash never changes a jumper's class, or what's missing or in conflict.
+10. Two ends are never joined into one jumper unless they were typed on one line, or ordered under
+    their label.
+11. An untraced jumper never changes a whole jumper's class or record.
 
 ## Other rules
 - A jumper that has one record's ends and another's label is mislabeled and disputed, and the
   technician can reclassify it as moved.
-- If two jumpers fit one record, an exact match gets it first, then a jumper that was reclassified
-  as moved, then one at its ends, and then one with its label. A tie goes to the one typed first.
-  The other is unordered, unless it fits another record.
+- If two whole jumpers fit one record, an exact match gets it first, then a jumper that was
+  reclassified as moved, then one at its ends, and then one with its label. A tie goes to the lower
+  number, even if that jumper was completed later. The other is unordered, unless it fits another
+  record.
+- Untraced jumpers get the records that are left: by label and port together, then by label, then by
+  port. At each stage the lowest number chooses first, and takes the inventory's first free record
+  that fits.
+- An untraced jumper gets a `now` line if a step changes its record, but not if only its remark
+  changes. The question before a ruling leaves it out, since its class stays the same.
+- The remark on an untraced jumper gives the port of the lowest-numbered other untraced jumper with
+  its label. `Already recorded` gives the lowest number, and comes after the refusals.
+- A line with both ends completes at most one untraced jumper in each port, the lowest-numbered.
+- An end that completes a jumper is saved in steps.txt as a line with both ends. A saved line that
+  ends in `?` always adds a jumper, and an end that was already recorded isn't saved.
+- `check` shows a panel as its first row spells it, and an unknown one as typed, less Tab's colon.
+  If one panel's name is another's with a colon after it, that name means the longer one. After
+  `check`, Tab stops at the panel's colon.
 - A conflict isn't a class. Both jumpers keep theirs, and the port is reported as well.
 - A walk ends only at `done`. If the input just stops, the walk is paused.
-- A jumper is disputed if it has a record's label but wasn't matched to that record, and nobody
-  found that record exactly as ordered. Reclassifying it replaces any earlier ruling on that label.
+- A whole jumper is disputed if it has a record's label but wasn't matched to that record, and
+  nobody found that record exactly as ordered. Reclassifying it replaces any earlier ruling on that
+  label. An untraced jumper is never disputed, and a saved ruling on one does nothing.
 - `reclassify` is refused unless the jumper is disputed or has a ruling to undo. A ruling stays
   until it's undone or replaced, even if its rival is removed or its record is found as ordered.
 - A later step can change an earlier jumper's class, and the answer to that step says so.
-- A jumper that's typed twice counts as two, so both of its ports are in conflict until one is
-  removed. A removed jumper's number isn't used again.
+- A whole jumper that's typed twice counts as two, so both of its ports are in conflict until one is
+  removed. So does an end with no label. A removed jumper's number isn't used again.
 - Labels and port names are compared without regard to case. A label may have spaces, and a run of
   them counts as one. A space in a panel's or a port's name is typed as `_`. Invisible characters,
   such as zero-width spaces and soft hyphens, are dropped from the files and the typed lines.
