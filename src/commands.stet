@@ -2,16 +2,18 @@
 import unicode
 import ./cabling { Ends, Label, label_text }
 import ./inventory { Inventory }
-import ./room { BadEnds, Room }
+import ./room { BadEnds, Panel, Room }
 import ./sheet { BadLine, visible }
 import ./walk { Step, Walk }
 
-pub type Command = step(Step) | list | missing | help | done | quit | blank
+pub type Command = step(Step) | list | missing | check(panel: Text) | help | done | quit | blank
 
 // Why a line wasn't accepted.
 pub data Refusal { reason: Text }
 
-pub const names: List<Text> = ["remove", "reclassify", "list", "missing", "done", "quit", "help"]
+pub const names: List<Text> = [
+  "remove", "reclassify", "list", "missing", "check", "done", "quit", "help",
+]
 
 pub const help = """
   LABEL PANEL:PORT PANEL:PORT  record a jumper, with - for the label if it has none
@@ -19,6 +21,7 @@ pub const help = """
   reclassify N                 count a disputed jumper as moved, or undo that
   list                         show the jumpers and conflicts so far
   missing                      show the ordered connections that aren't found yet
+  check PANEL                  show the panel's ordered ports that no jumper is in
   done                         end the walk, and save the findings
   quit                         pause the walk, to go on with it later
   Tab completes a port's name.
@@ -40,6 +43,7 @@ fn parse_with(line: Str, find_ends: fn(Str, Str) -> Ends fails BadEnds) -> Comma
     ["reclassify", number] => :step(:reclassify(parse_number(number)))
     ["list"] => :list
     ["missing"] => :missing
+    ["check", _] => :check(words[1])
     ["help"] => :help
     ["done"] => :done
     ["quit"] => :quit
@@ -60,6 +64,14 @@ fn parse_jumper(words: [Str], find_ends: fn(Str, Str) -> Ends fails BadEnds) -> 
   at = words.size - 2
   ends = find_ends(words[at], words[at + 1]) catch e { fail Refusal { reason: e.message() } }
   :add(Label.read(words[..at].join(" ")), ends)
+}
+
+// The name may end in the colon that Tab adds.
+pub fn find_panel(typed: Str, room: Room) -> Panel {
+  name = typed.trim_suffix(":")
+  room.panel(typed)
+    else room.panel(name)
+    else fail Refusal { reason: "the room has no panel {name}" }
 }
 
 // The label has a port after its first word, and isn't a record's. So it may be a whole jumper that

@@ -8,6 +8,7 @@ test "a jumper is a label of any number of words, and two ports" {
   expect parse(" X1\tb:2  A:1 ", room) == :step(:add(Label.read("X1"), ends))
   expect parse("Bob's uplink A:1 B:2", room) == :step(:add(Label.read("Bob's uplink"), ends))
   expect parse("done A:1 B:2", room) == :step(:add(Label.read("done"), ends))
+  expect parse("check A:1 B:2", room) == :step(:add(Label.read("check"), ends))
   expect parse(each("- A:1 B:2", "\u{200b} A:1 B:2"), room) == :step(:add(none, ends))
 }
 
@@ -15,6 +16,19 @@ test "commands are read in either case" {
   expect parse("Done ", sample_room()) == :done
   expect parse(each("remove 2", "REMOVE #2"), sample_room()) == :step(:remove(2))
   expect parse(" ", sample_room()) == :blank
+}
+
+test "a panel is named as in a port, with or without Tab's colon" {
+  room = Room.read("panel,port\nRack 2-A,1\nrack 2-a,2\nRack 2-AB,1\nRack 2-A:x,1\nC:,1\n")
+  expect parse("CHECK Rack_2-a:", room) == :check("Rack_2-a:")
+  expect find_panel(each("RACK_2-a", "rack_2\u{2013}A:"), room)
+    == Panel { name: "Rack_2-A", ports: Set.of(["Rack_2-A:1", "rack_2-a:2"]) }
+  expect find_panel(each("c:", "c::"), room).name == "C:"
+  expect find_panel(each("Rack_2", "Rack_2:"), room) fails Refusal {
+    reason: "the room has no panel Rack_2",
+  }
+
+  expect find_panel(each("Rack_2-A:1", "C", ":"), room) fails Refusal { .. }
 }
 
 test "any other line is refused" {

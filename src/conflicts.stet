@@ -1,4 +1,4 @@
-// Finds the ports that more than one jumper claims.
+// Finds the ports that jumpers claim, and those that more than one does.
 import idmap { Id }
 import ./cabling { Port }
 import ./walk { Jumper, Walk }
@@ -28,6 +28,14 @@ fn add_claimant(edit claimants: Claimants, port: Port, id: Id<Jumper>) {
   }
 
   claimants.get_or_insert(port, []).push(id)
+}
+
+pub fn claimed_ports(walk: Walk) -> Set<Port> {
+  claim every port: Port {
+    result.has(port) == any id: Id<Jumper> { is_at(walk, id, port) }
+  }
+
+  Set.of(walk.in_order().flat_map(id => [walk.jumpers.at(id).ends.a, walk.jumpers.at(id).ends.b]))
 }
 
 pub fn conflicts_in(walk: Walk) -> Claimants {

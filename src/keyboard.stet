@@ -63,13 +63,15 @@ fn confirm_plainly(edit reader: io.Reader, question: Str) -> Bool {
   false
 }
 
-// Completes a command in the first word, and a port in any other. Labels aren't completed, since
-// offering the ordered ones would hide a wrong one.
+// Completes a command in the first word, a panel after `check`, and a port in any other. Labels
+// aren't completed, since offering the ordered ones would hide a wrong one.
 fn complete(before: Str, room: Room) -> ui.Completions {
   word = before.cut_last(' ').1 else before
   start = before.size - word.size
   candidates = if before[..start].is_blank() {
     commands.names.filter(name => name.starts_with(word.lower_ascii()))
+  } else if before[..start].trim().lower_ascii() == "check" {
+    room.panel_completions(word)
   } else {
     room.completions(word)
   }

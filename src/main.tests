@@ -283,7 +283,8 @@ fn check_sitting(edit cage: Model, actions: [Action], is_done: Bool) {
   }
 
   totals = transcript.totals(cage)
-  typed += ["list", "missing"]
+  typed += ["check a", "check B:", "list", "missing"]
+  printed += transcript.unseen_lines(cage, "A") + transcript.unseen_lines(cage, "B")
   printed += transcript.jumper_lines(cage) + transcript.conflict_lines(cage) + [totals]
   printed += transcript.missing_lines(cage) + [totals]
   if is_done {
@@ -396,7 +397,7 @@ test "a ruling can be undone once its rival is removed" with scenarios {
 test "help names each command, and a missing argument is refused" with scenarios {
   with_tool(() => {
     lines = answers(["help"], exit_code: 3).lines().map(line => copy line)
-    name = each("remove N", "reclassify N", "list", "missing", "done", "quit")
+    name = each("remove N", "reclassify N", "list", "missing", "check PANEL", "done", "quit")
     expect lines.any(line => line.starts_with(name))
     expect run_command("panels.csv inventory.csv").exit_code == 2
   })
@@ -932,5 +933,24 @@ test "on a disk that ignores case, a link to STEPS.TXT leads to the steps" with 
     file_details.make_symlink("STEPS.TXT", "walk/findings.csv")
     expect run_command(arguments, input: "done\n").stderr == same_file
     expect read_file("walk/steps.txt") == "X1 A:1 B:1\n"
+  })
+}
+
+test "check lists a panel's skipped ports, and changes nothing" with scenarios {
+  with_tool(() => {
+    typed = ["check a", "Z A:1 B:4", "check A:", "X2 A:2 B:2", "check A", "check C"]
+    expect answers(typed, exit_code: 3) == """
+      not seen: A:1 X1 (order WO-1)
+      not seen: A:2 X2 (order WO-2)
+      2 not seen on A.
+      #1 unordered: Z A:1 B:4
+      not seen: A:2 X2 (order WO-2)
+      1 not seen on A.
+      #2 matched: X2 A:2 B:2 (order WO-2)
+      0 not seen on A.
+      Refused: the room has no panel C.
+      The walk is paused. Run the same command to go on, and type done to end it.
+      """
+    expect read_file("walk/steps.txt") == "Z A:1 B:4\nX2 A:2 B:2\n"
   })
 }

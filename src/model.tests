@@ -129,6 +129,18 @@ pub fn Model.missing(self) -> List<Int> {
   List.filled_by(@ordered.size, at => Int(at)).filter(at => not linked.has(at))
 }
 
+// Returns each ordered end that no jumper is in, as its record's place and its port.
+pub fn Model.unseen(self) -> List<(Int, Int)> {
+  var unseen = List<(Int, Int)>()
+  for at, record in @ordered {
+    for port in [record.one, record.other].sorted() {
+      if not @entries.any(entry => entry.cable.touches(port)) { unseen.push((at, port)) }
+    }
+  }
+
+  unseen
+}
+
 pub data Conflict { port: Text, numbers: List<Int> }
 
 // They're in the order that their ports were first claimed.

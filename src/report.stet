@@ -2,9 +2,10 @@
 import idmap { Id }
 import ./audit { Audit, Change }
 import ./cabling { Port, label_text }
-import ./conflicts { conflicts_in, is_contested }
+import ./conflicts { claimed_ports, conflicts_in, is_contested }
 import ./inventory { Record }
 import ./matching { Class }
+import ./room { Panel }
 import ./walk { Jumper }
 
 // The claims spell out how a line begins, so that they don't rest on the code that writes it.
@@ -160,6 +161,18 @@ pub fn found_lines(audit: Audit) -> List<Text> {
 
 pub fn missing_lines(audit: Audit) -> List<Text> {
   audit.missing().map(id => missing_line(audit, id))
+}
+
+// The answer to `check`: the ordered ends on this panel that no jumper is in, and their count.
+pub fn unseen_lines(audit: Audit, panel: Panel) -> List<Text> {
+  claimed = claimed_ports(audit.walk)
+  unseen = audit.inventory.records.values.flat_map(record => {
+    [record.ends.a, record.ends.b]
+      .filter(port => panel.ports.has(port) and not claimed.has(port))
+      .map(port => "not seen: {port} {record.label.text} (order {record.order})")
+  })
+
+  unseen + ["{unseen.size} not seen on {panel.name}."]
 }
 
 pub fn totals(audit: Audit) -> Text {

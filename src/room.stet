@@ -47,6 +47,31 @@ pub fn Room.completions(self, typed: Str) -> List<Text> {
   if choices.size > 1 { choices.values() } else { ports }
 }
 
+// Returns the panels whose names begin like this, each with its colon.
+pub fn Room.panel_completions(self, typed: Str) -> List<Text> {
+  prefix = key_of(typed)
+  var choices = Map<Text, Text>()
+  for _, listing in @ports {
+    key = key_of(listing.panel)
+    if key.starts_with(prefix) { _ = choices.get_or_insert(key, listing.panel) }
+  }
+
+  choices.values()
+}
+
+// `name` is spelled as in the panel's first row, and has no colon added.
+pub data Panel { name: Text, ports: Set<Port> }
+
+// Returns the panel that has this name, whatever its case and its dashes.
+pub fn Room.panel(self, name: Str) -> Panel? {
+  key = key_of(full_name(name, ""))
+  listings = @ports.values().filter(listing => key_of(listing.panel) == key)
+  Panel {
+    name: (try listings.first()).panel.trim_suffix(":"),
+    ports: Set.of(listings.map(listing => listing.port)),
+  }
+}
+
 pub type BadEnds = unknown_port(Text) | same_port(Port)
 
 pub fn BadEnds.message(self) -> Text {

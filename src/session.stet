@@ -77,6 +77,7 @@ fn Session.respond(edit self, line: [u8]) -> Ending? {
     :step(step) => @take_step(step)
     :list => say(report.found_lines(@audit) + [report.totals(@audit)])
     :missing => say(report.missing_lines(@audit) + [report.totals(@audit)])
+    :check(name) => say(report.unseen_lines(@audit, commands.find_panel(name, @room)))
     :help => Console.print(commands.help)
     :blank => {}
     :quit => return :paused

@@ -51,6 +51,17 @@ pub fn missing_lines(cage: Model) -> List<Text> {
   cage.missing().map(at => "missing: {described(cage.ordered[at], "L")} (order {at})")
 }
 
+pub fn unseen_lines(cage: Model, panel: Str) -> List<Text> {
+  var lines = List<Text>()
+  for (at, port) in cage.unseen() {
+    if port_names[port].starts_with(panel) {
+      lines.push("not seen: {port_names[port]} {cage.ordered[at].label_as("L")} (order {at})")
+    }
+  }
+
+  lines + ["{lines.size} not seen on {panel}."]
+}
+
 pub fn totals(cage: Model) -> Text {
   verdicts = cage.verdicts()
   counts = ["matched", "mislabeled", "moved", "unordered"].map(
