@@ -1,7 +1,7 @@
 // A walk, together with how it compares with the inventory.
 import idmap { Id }
 import ./inventory { Inventory, Record }
-import ./matching { Class, Links, is_exact, shares_label }
+import ./matching { Class, Links, is_exact, shares_ends, shares_label }
 import ./walk { Jumper, Step, Walk, is_step }
 
 pub type Audit {
@@ -26,14 +26,16 @@ pub fn Audit.record(self, id: Id<Record>) -> read Record { @inventory.records.at
 
 pub fn Audit.class_of(self, id: Id<Jumper>) -> Class {
   // The class is true of the jumper and its record.
-  claim if @links.right_of(id) is some(record) {
-    has_ends = @jumper(id).ends == @record(record).ends
+  claim if @jumper(id).ends is :one(_) {
+    result == :untraced
+  } else if @links.right_of(id) is some(record) {
+    has_ends = shares_ends(@jumper(id), @record(record))
     has_label = shares_label(@jumper(id), @record(record))
     match result {
       :matched => has_ends and has_label
       :mislabeled => has_ends and not has_label
       :moved => has_label and not has_ends
-      :unordered => false
+      :unordered | :untraced => false
     }
   } else {
     result == :unordered
@@ -52,12 +54,13 @@ pub fn Audit.missing(self) -> List<Id<Record>> {
   matching.missing(@inventory, @links)
 }
 
-// A jumper is disputed if it could be a record's, moved, but wasn't counted so. Returns that
+// A whole jumper is disputed if it could be a record's, moved, but wasn't counted so. Returns that
 // record. Finding the record just as it was ordered settles the dispute.
 pub fn Audit.disputed_record(self, id: Id<Jumper>) -> Id<Record>? {
   claim every ordered: Id<Record> {
     (result == ordered)
       == (@inventory.records.has(ordered)
+        and @jumper(id).ends is :both(_)
         and shares_label(@jumper(id), @record(ordered))
         and @links.right_of(id) != ordered
         and every other: Id<Jumper> {
@@ -65,6 +68,7 @@ pub fn Audit.disputed_record(self, id: Id<Jumper>) -> Id<Record>? {
         })
   }
 
+  if @jumper(id).ends is :one(_) { return none }
   record = try @inventory.with_label(try @jumper(id).label)
   holder = @links.left_of(record) else return record
   if holder == id or @class_of(holder) is :matched { none } else { record }

@@ -33,6 +33,36 @@ Ends is Shown {
   fn text(self) -> Text { "{@a} {@b}" }
 }
 
+// What the technician has seen of a jumper: both of its ends, or just one if it's untraced.
+pub type FoundEnds = both(Ends) | one(Port)
+
+// What's written for an end that hasn't been traced. No port has this name, which lacks a colon.
+pub const unknown_end = "?"
+
+pub fn FoundEnds.has(self, port: Str) -> Bool {
+  match self {
+    :both(ends) => ends.has(port)
+    :one(only) => only == port
+  }
+}
+
+// Returns the ports in the order that they're shown.
+pub fn FoundEnds.ports(self) -> List<Port> {
+  match self {
+    :both(ends) => [ends.a, ends.b]
+    :one(port) => [port]
+  }
+}
+
+FoundEnds is Shown {
+  fn text(self) -> Text {
+    match self {
+      :both(ends) => "{ends}"
+      :one(port) => "{port} {unknown_end}"
+    }
+  }
+}
+
 // Labels and the names of panels and ports are compared by this key, which ignores case and takes
 // a dash or a minus sign for a hyphen.
 pub fn key_of(name: Str) -> Text {

@@ -1,6 +1,6 @@
 // The lines that a technician can type.
 import unicode
-import ./cabling { Ends, Label, label_text }
+import ./cabling { Ends, FoundEnds, Label, label_text, unknown_end }
 import ./inventory { Inventory }
 import ./room { BadEnds, Panel, Room }
 import ./sheet { BadLine, visible }
@@ -17,10 +17,11 @@ pub const names: List<Text> = [
 
 pub const help = """
   LABEL PANEL:PORT PANEL:PORT  record a jumper, with - for the label if it has none
+  LABEL PANEL:PORT ?           record one end of a jumper that you haven't traced
   remove N                     take back jumper number N
   reclassify N                 count a disputed jumper as moved, or undo that
   list                         show the jumpers and conflicts so far
-  missing                      show the ordered connections that aren't found yet
+  missing                      show the connections not found yet, and the untraced jumpers
   check PANEL                  show the panel's ordered ports that no jumper is in
   done                         end the walk, and save the findings
   quit                         pause the walk, to go on with it later
@@ -28,11 +29,11 @@ pub const help = """
   """
 
 pub fn parse(line: Str, room: Room) -> Command {
-  parse_with(line, (one, other) => room.ends(one, other))
+  parse_with(line, (one, other) => room.found_ends(one, other))
 }
 
 // A jumper takes at least three words and a command fewer, so any word can be a label.
-fn parse_with(line: Str, find_ends: fn(Str, Str) -> Ends fails BadEnds) -> Command {
+fn parse_with(line: Str, find_ends: fn(Str, Str) -> FoundEnds fails BadEnds) -> Command {
   shown = visible(line)
   words = unicode.words(shown)
   if words.size >= 3 { return :step(parse_jumper(words, find_ends)) }
@@ -58,7 +59,7 @@ fn parse_number(word: Str) -> Int {
 }
 
 // The last two words are the ends, and all before them is the label.
-fn parse_jumper(words: [Str], find_ends: fn(Str, Str) -> Ends fails BadEnds) -> Step {
+fn parse_jumper(words: [Str], find_ends: fn(Str, Str) -> FoundEnds fails BadEnds) -> Step {
   require words.size >= 2
 
   at = words.size - 2
@@ -109,9 +110,10 @@ pub fn replay(text: Str, room: Room) -> Walk {
   var found = Walk.new(), problem_by_number = Map<Int, BadLine>()
   for index, line in text.replace("\r\n", "\n").split_in(ascii_set("\r\n")) {
     {
-      command = parse_with(line, (one, other) => room.ends(one, other) catch e {
+      command = parse_with(line, (one, other) => room.found_ends(one, other) catch e {
         problem_by_number[found.last_number + 1] = BadLine { line: index + 1, problem: e.message() }
-        Ends.between(one, other) else fail e
+        if other == unknown_end { return :one(one) }
+        :both(Ends.between(one, other) else fail e)
       })
 
       match command {

@@ -4,12 +4,21 @@ import ./samples { panels_csv, sample_room }
 
 test "a jumper is a label of any number of words, and two ports" {
   room = sample_room()
-  ends = room.ends("A:1", "B:2")
+  ends = FoundEnds.both(room.ends("A:1", "B:2"))
   expect parse(" X1\tb:2  A:1 ", room) == :step(:add(Label.read("X1"), ends))
   expect parse("Bob's uplink A:1 B:2", room) == :step(:add(Label.read("Bob's uplink"), ends))
   expect parse("done A:1 B:2", room) == :step(:add(Label.read("done"), ends))
   expect parse("check A:1 B:2", room) == :step(:add(Label.read("check"), ends))
   expect parse(each("- A:1 B:2", "\u{200b} A:1 B:2"), room) == :step(:add(none, ends))
+}
+
+test "one end is a label, a port and then a question mark" {
+  room = sample_room()
+  expect parse("Bob's uplink a:1 ?", room) == :step(:add(Label.read("Bob's uplink"), :one("A:1")))
+  expect parse(each("- A:1 ?", "\u{200b} A:1 ?"), room) == :step(:add(none, :one("A:1")))
+  expect parse("X1 B:9 ?", room) fails Refusal { reason: "the room has no port B:9" }
+  expect parse(each("X1 ? A:1", "X1 ? ?"), room) fails Refusal { reason: "the room has no port ?" }
+  expect parse(each("A:1 ?", "X1 A:1?", "X1 A:1 ??"), room) fails Refusal { .. }
 }
 
 test "commands are read in either case" {
@@ -41,7 +50,7 @@ test "any other line is refused" {
 
 test "any jumper that's accepted reads back the same" (label: Text) {
   room = sample_room()
-  :step(step) = parse("x{label} b:2 a:1", room) else panic("the line is a step")
+  :step(step) = parse("x{label} b:2 {each("a:1", "?")}", room) else panic("the line is a step")
   expect parse(line_for(step), room) == :step(step)
   expect replay("{line_for(step)}\n", room).jumpers.size() == 1
 }
@@ -59,6 +68,7 @@ const awkward: List<Text> = [
   "A:1",
   ":",
   "_",
+  "?",
   ",",
   "\"",
   " ",
@@ -104,7 +114,7 @@ fn room_with(ports: [(Name, Name)]) -> (Room, List<Text>) {
   (Room.read(sheet), typed)
 }
 
-type Typed = jumper(Name, u8, u8) | remove(u8) | reclassify(u8)
+type Typed = jumper(Name, u8, u8?) | remove(u8) | reclassify(u8)
 
 test "any steps in any room read back as the same walk" (
   ports: List<(Name, Name)>,
@@ -117,7 +127,8 @@ test "any steps in any room read back as the same walk" (
     line = match typed {
       :jumper(name, one, other) => {
         label = if unicode.trim(spelled(name)).is_empty() { "-" } else { spelled(name) }
-        ends = [one, other].map(at => typed_ports[Int(at) % typed_ports.size])
+        picks: List<u8?> = [one, other]
+        ends = picks.map(pick => pick.map(at => typed_ports[Int(at) % typed_ports.size]) else "?")
         if ends[0] == ends[1] { continue }
         "{label} {ends.join(" ")}"
       }

@@ -35,7 +35,7 @@ pub fn claimed_ports(walk: Walk) -> Set<Port> {
     result.has(port) == any id: Id<Jumper> { is_at(walk, id, port) }
   }
 
-  Set.of(walk.in_order().flat_map(id => [walk.jumpers.at(id).ends.a, walk.jumpers.at(id).ends.b]))
+  Set.of(walk.in_order().flat_map(id => walk.jumpers.at(id).ends.ports()))
 }
 
 pub fn conflicts_in(walk: Walk) -> Claimants {
@@ -71,9 +71,13 @@ pub fn conflicts_in(walk: Walk) -> Claimants {
 
     invariant every _, jumpers in claimants { jumpers.all_distinct(each => each) }
 
-    ends = walk.jumpers.at(id).ends
-    add_claimant(edit claimants, ends.a, id)
-    add_claimant(edit claimants, ends.b, id)
+    match walk.jumpers.at(id).ends {
+      :both(ends) => {
+        add_claimant(edit claimants, ends.a, id)
+        add_claimant(edit claimants, ends.b, id)
+      }
+      :one(port) => add_claimant(edit claimants, port, id)
+    }
   }
 
   claimants.retain((_, jumpers) => jumpers.size > 1)

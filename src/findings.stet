@@ -2,7 +2,7 @@
 import csv
 import idmap { Id }
 import ./audit { Audit }
-import ./cabling { Port, label_text }
+import ./cabling { Port, label_text, unknown_end }
 import ./conflicts { Claimants, conflicts_in, is_contested }
 import ./inventory { Record }
 import ./report
@@ -37,8 +37,10 @@ spec fn gives_jumper(row: Row, audit: Audit, id: Id<Jumper>) -> Bool {
   row.finding == audit.class_of(id).name
     and row.jumper == jumper.number
     and row.found_label == (jumper.label?.text else "-")
-    and row.found_a == jumper.ends.a
-    and row.found_b == jumper.ends.b
+    and match jumper.ends {
+      :both(ends) => row.found_a == ends.a and row.found_b == ends.b
+      :one(port) => row.found_a == port and row.found_b == "?"
+    }
     and if audit.links.right_of(id) is some(record) {
       gives_record(row, audit.record(record))
     } else {
@@ -61,13 +63,14 @@ fn jumper_row(audit: Audit, id: Id<Jumper>, conflicts: Claimants) -> Row {
   claim gives_jumper(result, audit, id)
 
   jumper = audit.jumper(id)
+  ports = jumper.ends.ports()
   row = Row {
     finding: audit.class_of(id).name,
     jumper: jumper.number,
     found_label: label_text(jumper.label),
-    found_a: jumper.ends.a,
-    found_b: jumper.ends.b,
-    ports_in_conflict: [jumper.ends.a, jumper.ends.b].filter(port => conflicts.has(port)).join(" "),
+    found_a: ports[0],
+    found_b: ports.get(1) else unknown_end,
+    ports_in_conflict: ports.filter(port => conflicts.has(port)).join(" "),
     note: report.remark(audit, id) else "",
   }
 

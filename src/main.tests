@@ -954,3 +954,29 @@ test "check lists a panel's skipped ports, and changes nothing" with scenarios {
     expect read_file("walk/steps.txt") == "Z A:1 B:4\nX2 A:2 B:2\n"
   })
 }
+
+test "a jumper with one end is untraced, in this run, the next and the findings" with scenarios {
+  with_tool(() => {
+    expect answers(["Z A:3 B:3", "Y b:3 ?", "- A:4 ?", "reclassify 2", "remove 3"], exit_code: 3)
+      == """
+        #1 unordered: Z A:3 B:3
+        #2 untraced: Y B:3 ?
+          CONFLICT: B:3 is claimed by #1, #2
+        #3 untraced: - A:4 ?
+        Refused: #2 isn't disputed.
+        #3 removed: - A:4 ?
+        The walk is paused. Run the same command to go on, and type done to end it.
+        """
+    expect answers(["done"]) == """
+      Going on with this walk: 0 matched, 0 mislabeled, 0 moved, 1 unordered, 1 untraced; 2 missing; 1 port in conflict.
+      missing: X1 A:1 B:1 (order WO-1)
+      missing: X2 A:2 B:2 (order WO-2)
+      #2 untraced: Y B:3 ?
+      CONFLICT: B:3 is claimed by #1, #2
+      0 matched, 0 mislabeled, 0 moved, 1 unordered, 1 untraced; 2 missing; 1 port in conflict.
+      The findings are saved in walk/findings.csv.
+      """
+    expect read_file("walk/findings.csv") is some(sheet)
+      and csv.rows(sheet, ',')[2].join(",") == "untraced,2,Y,B:3,?,,,,,B:3,"
+  })
+}

@@ -4,27 +4,32 @@ import ./inventory { Inventory, Record }
 import ./walk { Jumper, Walk }
 
 pub type Links = Pairs<Jumper, Record>
-pub type Class = matched | mislabeled | moved | unordered
+pub type Class = matched | mislabeled | moved | unordered | untraced
 
 pub spec fn shares_label(jumper: Jumper, record: Record) -> Bool {
   jumper.label is some(label) and label.key == record.label.key
 }
 
+pub spec fn shares_ends(jumper: Jumper, record: Record) -> Bool {
+  jumper.ends is :both(ends) and ends == record.ends
+}
+
 pub spec fn is_exact(jumper: Jumper, record: Record) -> Bool {
-  jumper.ends == record.ends and shares_label(jumper, record)
+  shares_ends(jumper, record) and shares_label(jumper, record)
 }
 
 spec fn fits(jumper: Jumper, record: Record) -> Bool {
-  jumper.ends == record.ends or shares_label(jumper, record)
+  jumper.ends is :both(_) and (shares_ends(jumper, record) or shares_label(jumper, record))
 }
 
-// The reasons to think that a jumper is a record's, strongest first.
+// The reasons to think that a whole jumper is a record's, strongest first.
 type Evidence = label_and_ends | trusted_label | ends | label
 
 fn candidate(inventory: Inventory, jumper: Jumper, evidence: Evidence) -> Id<Record>? {
+  :both(ends) = jumper.ends else return none
   match evidence {
     :label_and_ends => {
-      record = try inventory.with_ends(jumper.ends)
+      record = try inventory.with_ends(ends)
       if inventory.with_label(try jumper.label) == record { record } else { none }
     }
     :trusted_label => if jumper.trusts_label {
@@ -32,7 +37,7 @@ fn candidate(inventory: Inventory, jumper: Jumper, evidence: Evidence) -> Id<Rec
     } else {
       none
     }
-    :ends => inventory.with_ends(jumper.ends)
+    :ends => inventory.with_ends(ends)
     :label => inventory.with_label(try jumper.label)
   }
 }
@@ -154,19 +159,21 @@ pub fn link(inventory: Inventory, walk: Walk) -> Links {
 }
 
 pub fn class_of(inventory: Inventory, walk: Walk, links: Links, id: Id<Jumper>) -> Class {
-  claim (result == :unordered) == (links.right_of(id) is none)
-  claim if links.right_of(id) is some(linked) {
+  claim (result == :untraced) == (walk.jumpers.at(id).ends is :one(_))
+  claim if result != :untraced { (result == :unordered) == (links.right_of(id) is none) }
+  claim if result != :untraced and links.right_of(id) is some(linked) {
     found = walk.jumpers.at(id)
     ordered = inventory.records.at(linked)
     (result == :matched) == is_exact(found, ordered)
       and (result == :mislabeled)
-        == (found.ends == ordered.ends and not shares_label(found, ordered))
-      and (result == :moved) == (found.ends != ordered.ends)
+        == (shares_ends(found, ordered) and not shares_label(found, ordered))
+      and (result == :moved) == (not shares_ends(found, ordered))
   }
 
-  record = inventory.records.at(links.right_of(id) else return :unordered)
   jumper = walk.jumpers.at(id)
-  if jumper.ends != record.ends { return :moved }
+  :both(ends) = jumper.ends else return :untraced
+  record = inventory.records.at(links.right_of(id) else return :unordered)
+  if ends != record.ends { return :moved }
   if jumper.label is some(label) and label.key == record.label.key { :matched } else { :mislabeled }
 }
 

@@ -47,3 +47,8 @@ test "a ruling outranks ends and an earlier ruling, but not an exact match" {
     == "unordered, moved WO-1, no WO-2"
   expect outcome(["X2 A:1 B:1", "reclassify 1", "X2 A:2 B:2"]) == "mislabeled WO-1, matched WO-2"
 }
+
+test "a saved ruling on an untraced jumper leaves a whole jumper's ruling alone" {
+  expect outcome(["X1 A:3 B:3", "Z A:1 B:1", "reclassify 1", "X1 A:4 ?", "reclassify 3"])
+    == "moved WO-1, unordered, untraced, no WO-2"
+}

@@ -81,7 +81,7 @@ fn class_line(audit: Audit, id: Id<Jumper>) -> Text {
   record = audit.record(audit.links.right_of(id) else return line)
   difference = match class {
     :mislabeled => " has the label {record.label.text}"
-    :moved => " has the ends {record.ends}"
+    :moved | :untraced => " has the ends {record.ends}"
     :matched | :unordered => ""
   }
 
@@ -159,8 +159,10 @@ pub fn found_lines(audit: Audit) -> List<Text> {
   audit.walk.in_order().map(id => jumper_line(audit, id)) + conflict_lines(audit)
 }
 
+// What's left to do: the records that nobody found, and then the jumpers that nobody traced.
 pub fn missing_lines(audit: Audit) -> List<Text> {
-  audit.missing().map(id => missing_line(audit, id))
+  untraced = audit.walk.in_order().filter(id => audit.class_of(id) is :untraced)
+  audit.missing().map(id => missing_line(audit, id)) + untraced.map(id => jumper_line(audit, id))
 }
 
 // The answer to `check`: the ordered ends on this panel that no jumper is in, and their count.
@@ -179,7 +181,8 @@ pub fn totals(audit: Audit) -> Text {
   claim not result.starts_with("missing")
 
   classes = audit.walk.in_order().map(id => audit.class_of(id))
-  counts = Class.all.map(class => "{classes.count(each => each == class)} {class.name}")
+  shown = Class.all.filter(class => class != :untraced or classes.has(class))
+  counts = shown.map(class => "{classes.count(each => each == class)} {class.name}")
   in_conflict = conflicts_in(audit.walk).size.with_noun("port", "ports")
   "{counts.join(", ")}; {audit.missing().size} missing; {in_conflict} in conflict."
 }

@@ -1,6 +1,6 @@
 // The room's panels and their ports.
 import unicode
-import ./cabling { Ends, Port, key_of }
+import ./cabling { Ends, FoundEnds, Port, key_of, unknown_end }
 import ./sheet { BadLine }
 
 // `panel` is the start of the port's full name, up to and including the colon.
@@ -95,6 +95,12 @@ pub fn Room.ends(self, one: Str, other: Str) -> Ends {
   first = @find(one) else fail BadEnds.unknown_port(one)
   second = @find(other) else fail BadEnds.unknown_port(other)
   Ends.between(first, second) else fail BadEnds.same_port(first)
+}
+
+// Returns the ends that a jumper's last two words name, of which the second may be unknown.
+pub fn Room.found_ends(self, one: Str, other: Str) -> FoundEnds {
+  if other != unknown_end { return :both(@ends(one, other)) }
+  :one(@find(one) else fail BadEnds.unknown_port(one))
 }
 
 // Two names that are accepted in one order are accepted in the other, as the same ends.

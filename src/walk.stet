@@ -1,10 +1,10 @@
 // The jumpers that the technician has found so far.
 import idmap { Id, IdMap }
-import ./cabling { Ends, Label }
+import ./cabling { FoundEnds, Label }
 
 // `number` is what the technician knows it by. `trusts_label` is set if they've ruled that it is
 // the connection that its label names, wherever its ends are.
-pub data Jumper { number: Int, label: Label?, ends: Ends, trusts_label: Bool = false }
+pub data Jumper { number: Int, label: Label?, ends: FoundEnds, trusts_label: Bool = false }
 
 // `typed` has the jumpers' ids in the order that they were typed. `last_number` never goes down, so
 // no number is used twice.
@@ -56,18 +56,20 @@ pub fn Walk.numbered(self, number: Int) -> Id<Jumper> {
   @typed.first_where(id => @jumpers.at(id).number == number) else fail NoSuchJumper { number }
 }
 
-fn Walk.add(edit self, take label: Label?, take ends: Ends) -> Id<Jumper> {
+fn Walk.add(edit self, take label: Label?, take ends: FoundEnds) -> Id<Jumper> {
   @last_number += 1
   id = @jumpers.add(Jumper { number: @last_number, label, ends })
   @typed.push(id)
   id
 }
 
-// A label is trusted on at most one jumper, so a new ruling replaces an earlier one.
+// A label is trusted on at most one jumper, so a new ruling replaces an earlier one. An untraced
+// jumper can't be ruled on, since that could take a ruling from a whole one.
 fn Walk.toggle_trust(edit self, id: Id<Jumper>) {
   claim every each: Id<Jumper> { is_unchanged(old self, self, each) }
   claim @last_number == old @last_number
 
+  if @jumpers.at(id).ends is :one(_) { return }
   key = @jumpers.at(id).label?.key
   for other in @in_order() {
     edit jumper = @jumpers.at(other)
@@ -78,7 +80,7 @@ fn Walk.toggle_trust(edit self, id: Id<Jumper>) {
 }
 
 // A change that the technician makes to the walk.
-pub type Step = add(Label?, Ends) | remove(number: Int) | reclassify(number: Int)
+pub type Step = add(Label?, FoundEnds) | remove(number: Int) | reclassify(number: Int)
 
 // Both walks have this jumper, with the same number, label and ends, or neither has it.
 pub spec fn is_unchanged(before: Walk, after: Walk, id: Id<Jumper>) -> Bool {
