@@ -1,6 +1,6 @@
 // The connections that the customer ordered.
 import idmap { Id, IdMap }
-import ./cabling { Ends, Label }
+import ./cabling { Ends, Label, Port }
 import ./room { Room, full_name }
 import ./sheet { BadLine }
 
@@ -11,12 +11,19 @@ pub type Inventory {
   pub readonly records: IdMap<Record> = IdMap.new(),
   by_label: Map<Text, Id<Record>> = Map(),
   by_ends: Map<Ends, Id<Record>> = Map(),
+  by_port: Map<Port, List<Id<Record>>> = Map(),
 }
   claim every key, id in @by_label { @records.has(id) and @records.at(id).label.key == key }
   claim every ends, id in @by_ends { @records.has(id) and @records.at(id).ends == ends }
   claim every id: Id<Record> {
     if @records.get(id) is some(record) {
       @by_label.get(record.label.key) == id and @by_ends.get(record.ends) == id
+    }
+  }
+  claim every port: Port {
+    every id: Id<Record> {
+      (@by_port.get(port) is some(ids) and ids.has(id))
+        == (@records.has(id) and @records.at(id).ends.has(port))
     }
   }
 
@@ -36,6 +43,15 @@ pub fn Inventory.with_ends(self, ends: Ends) -> Id<Record>? {
   @by_ends.get(ends)
 }
 
+// Returns the records that have an end in this port, in the inventory's order.
+pub fn Inventory.with_port(self, port: Port) -> List<Id<Record>> {
+  claim every id: Id<Record> {
+    result.has(id) == (@records.has(id) and @records.at(id).ends.has(port))
+  }
+
+  @by_port.get(port) else []
+}
+
 // Fails if a jumper couldn't be told from an earlier record's.
 fn Inventory.add(edit self, take record: Record, line: Int) {
   if @with_label(record.label) is some(id) {
@@ -53,6 +69,8 @@ fn Inventory.add(edit self, take record: Record, line: Int) {
   id = @records.add(record)
   @by_label[record.label.key] = id
   @by_ends[record.ends] = id
+  @by_port.get_or_insert(record.ends.a, []).push(id)
+  @by_port.get_or_insert(record.ends.b, []).push(id)
 }
 
 // Reads a CSV file that has a row for each ordered connection.

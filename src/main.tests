@@ -980,3 +980,13 @@ test "a jumper with one end is untraced, in this run, the next and the findings"
       and csv.rows(sheet, ',')[2].join(",") == "untraced,2,Y,B:3,?,,,,,B:3,"
   })
 }
+
+test "the question before a ruling leaves out an untraced jumper that gains a record"
+    with scenarios {
+  with_tool(() => {
+    _ = answers(["X2 A:1 B:1", "- A:1 ?"], exit_code: 3)
+    process = start_command(arguments, has_terminal: true)
+    press(process, "reclassify 1\r", "Reclassify #1 as moved?")
+    press(process, "y\r", "now #2 untraced: - A:1 ? (order WO-1 has the ends A:1 B:1)")
+  })
+}

@@ -19,7 +19,10 @@ pub spec fn is_exact(jumper: Jumper, record: Record) -> Bool {
 }
 
 spec fn fits(jumper: Jumper, record: Record) -> Bool {
-  jumper.ends is :both(_) and (shares_ends(jumper, record) or shares_label(jumper, record))
+  shares_label(jumper, record) or match jumper.ends {
+    :both(ends) => ends == record.ends
+    :one(port) => record.ends.has(port)
+  }
 }
 
 // The reasons to think that a whole jumper is a record's, strongest first.
@@ -97,7 +100,36 @@ fn link_by(edit links: Links, inventory: Inventory, walk: Walk, evidence: Eviden
   }
 }
 
-// A jumper's record has its label or its ends.
+// The reasons to think that an untraced jumper is a record's, strongest first.
+type Clue = label_and_port | label | port
+
+// Returns the inventory's first record that the clue points to and no jumper has.
+fn free_record(links: Links, inventory: Inventory, jumper: Jumper, clue: Clue) -> Id<Record>? {
+  :one(port) = jumper.ends else return none
+  if clue is :port {
+    return inventory.with_port(port).first_where(id => links.left_of(id) is none)
+  }
+
+  record = try inventory.with_label(try jumper.label)
+  if clue is :label_and_port and not inventory.records.at(record).ends.has(port) { return none }
+  if links.left_of(record) is none { record } else { none }
+}
+
+// Gives each of these untraced jumpers that has no record a free one that this clue points to.
+fn link_untraced_by(
+  edit links: Links,
+  inventory: Inventory,
+  walk: Walk,
+  untraced: [Id<Jumper>],
+  clue: Clue,
+) {
+  for id in untraced {
+    if links.right_of(id) is not none { continue }
+    links.put(id, free_record(links, inventory, walk.jumpers.at(id), clue) else continue)
+  }
+}
+
+// A jumper's record has its label or its ends, or its one port if it's untraced.
 pub spec fn links_fit(inventory: Inventory, walk: Walk, links: Links) -> Bool {
   every id: Id<Jumper> {
     if links.right_of(id) is some(record) {
@@ -120,7 +152,7 @@ pub spec fn exact_jumpers_win(inventory: Inventory, walk: Walk, links: Links) ->
   }
 }
 
-// No unordered jumper has the label or the ends of a missing record.
+// No jumper without a record has the label, the ends or, if it's untraced, a port of a missing one.
 pub spec fn leaves_no_pair(inventory: Inventory, walk: Walk, links: Links) -> Bool {
   every id: Id<Jumper> {
     every record: Id<Record> {
@@ -155,6 +187,12 @@ pub fn link(inventory: Inventory, walk: Walk) -> Links {
   link_by(edit links, inventory, walk, :trusted_label)
   link_by(edit links, inventory, walk, :ends)
   link_by(edit links, inventory, walk, :label)
+
+  // These come last, so that they get only the records that whole jumpers leave.
+  untraced = walk.untraced()
+  link_untraced_by(edit links, inventory, walk, untraced, :label_and_port)
+  link_untraced_by(edit links, inventory, walk, untraced, :label)
+  link_untraced_by(edit links, inventory, walk, untraced, :port)
   links
 }
 

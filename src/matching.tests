@@ -52,3 +52,16 @@ test "a saved ruling on an untraced jumper leaves a whole jumper's ruling alone"
   expect outcome(["X1 A:3 B:3", "Z A:1 B:1", "reclassify 1", "X1 A:4 ?", "reclassify 3"])
     == "moved WO-1, unordered, untraced, no WO-2"
 }
+
+test "untraced jumpers get records by label and port, then by label, then by port" {
+  expect outcome(["X1 A:3 ?", "X1 B:1 ?"]) == "untraced, untraced WO-1, no WO-2"
+  expect outcome(["- A:1 ?", "X1 A:3 ?"]) == "untraced, untraced WO-1, no WO-2"
+  expect outcome(["X1 A:2 ?"]) == "untraced WO-1, no WO-2"
+  expect outcome(["X1 A:3 ?", "X1 A:2 ?"]) == "untraced WO-1, untraced WO-2"
+  expect outcome(["Z B:1 ?", "- A:1 ?"]) == "untraced WO-1, untraced, no WO-2"
+}
+
+test "the weakest claim of a whole jumper outranks the best of an untraced one" {
+  expect outcome(["X1 A:1 ?", "X1 A:3 B:3"]) == "untraced, moved WO-1, no WO-2"
+  expect outcome(["X1 A:1 ?", "Z A:1 B:1"]) == "untraced, mislabeled WO-1, no WO-2"
+}

@@ -145,11 +145,12 @@ pub fn change_lines(audit: Audit, change: Change) -> List<Text> {
   [first] + changed + own_conflict_lines(audit, change.subject) + hints
 }
 
-// `after` is the audit as it would be if the technician agreed.
+// `after` is the audit as it would be if the technician agreed. An untraced jumper may get another
+// record, but isn't reclassified.
 pub fn reclassify_question(after: Audit, change: Change) -> Text {
-  outcomes = ([change.subject] + change.others).map(
-    id => "#{after.jumper(id).number} as {after.class_of(id).name}"
-  )
+  outcomes = ([change.subject] + change.others)
+    .filter(id => after.class_of(id) != :untraced)
+    .map(id => "#{after.jumper(id).number} as {after.class_of(id).name}")
   "Reclassify {outcomes.join(", and so ")}?"
 }
 
@@ -161,8 +162,8 @@ pub fn found_lines(audit: Audit) -> List<Text> {
 
 // What's left to do: the records that nobody found, and then the jumpers that nobody traced.
 pub fn missing_lines(audit: Audit) -> List<Text> {
-  untraced = audit.walk.in_order().filter(id => audit.class_of(id) is :untraced)
-  audit.missing().map(id => missing_line(audit, id)) + untraced.map(id => jumper_line(audit, id))
+  audit.missing().map(id => missing_line(audit, id))
+    + audit.walk.untraced().map(id => jumper_line(audit, id))
 }
 
 // The answer to `check`: the ordered ends on this panel that no jumper is in, and their count.

@@ -40,6 +40,11 @@ pub fn Walk.in_order(self) -> List<Id<Jumper>> {
   @typed
 }
 
+// Returns the jumpers that have only one end, lowest number first.
+pub fn Walk.untraced(self) -> List<Id<Jumper>> {
+  @typed.filter(id => @jumpers.at(id).ends is :one(_))
+}
+
 pub data NoSuchJumper { number: Int }
 
 pub fn NoSuchJumper.message(self) -> Text { "there's no jumper #{@number}" }
