@@ -23,3 +23,10 @@ test "a spreadsheet can't change a label as a number" {
   label = each("007", "1E5", "3-4", "123456789012")
   expect sheet_for(["{label} A:3 B:3"])[1].contains("'{label}")
 }
+
+test "an untraced jumper's note gives the first other untraced jumper with its label" {
+  found =
+    walk_of(["X1 A:1 B:1", "X1 A:2 ?", "x1 A:3 ?", "X1 A:4 ?", "- B:3 ?", "- B:4 ?", "remove 3"])
+  notes = rows(Audit.new(sample_inventory(), found)).map(row => row.note)
+  expect notes == ["", "its label is also at A:4", "its label is also at A:2", "", ""]
+}

@@ -55,8 +55,10 @@ fn described(jumper: Jumper, status: Str) -> Text {
   "#{jumper.number} {status}: {label_text(jumper.label)} {jumper.ends}"
 }
 
-// Says why a jumper's class is in doubt, or was the technician's choice.
+// Says why a jumper's class is in doubt, or was the technician's choice, or where an untraced
+// jumper may lead.
 pub fn remark(audit: Audit, id: Id<Jumper>) -> Text? {
+  if audit.walk.label_also_at(id) is some(port) { return "its label is also at {port}" }
   if audit.disputed_record(id) is some(record) {
     return "disputed, as it has the label of order {audit.record(record).order}"
   }

@@ -1,17 +1,19 @@
 // The jumpers that the technician has found so far.
 import idmap { Id, IdMap }
-import ./cabling { FoundEnds, Label }
+import ./cabling { FoundEnds, Label, Port }
 
 // `number` is what the technician knows it by. `trusts_label` is set if they've ruled that it is
 // the connection that its label names, wherever its ends are.
 pub data Jumper { number: Int, label: Label?, ends: FoundEnds, trusts_label: Bool = false }
 
 // `typed` has the jumpers' ids in the order that they were typed. `last_number` never goes down, so
-// no number is used twice.
+// no number is used twice. `untraced_by_label` has the untraced ones in the same order, under their
+// label's key.
 pub type Walk {
   pub readonly jumpers: IdMap<Jumper> = IdMap.new(),
   pub readonly last_number: Int = 0,
   typed: List<Id<Jumper>> = [],
+  untraced_by_label: Map<Text?, List<Id<Jumper>>> = Map(),
 }
   claim every id in @typed { @jumpers.has(id) and @jumpers.at(id).number <= @last_number }
   claim every id: Id<Jumper> {
@@ -20,6 +22,14 @@ pub type Walk {
   claim every later in 0..@typed.size {
     every earlier in 0..later {
       @jumpers.at(@typed[earlier]).number < @jumpers.at(@typed[later]).number
+    }
+  }
+  claim every key: Text? {
+    every id: Id<Jumper> {
+      (@untraced_by_label.get(key) is some(ids) and ids.has(id))
+        == (@jumpers.get(id) is some(jumper)
+          and jumper.ends is :one(_)
+          and jumper.label?.key == key)
     }
   }
 
@@ -45,6 +55,19 @@ pub fn Walk.untraced(self) -> List<Id<Jumper>> {
   @typed.filter(id => @jumpers.at(id).ends is :one(_))
 }
 
+// Returns the untraced jumpers that have this label, or like it have none, lowest number first.
+fn Walk.untraced_with(self, label: Label?) -> [Id<Jumper>] {
+  @untraced_by_label.get(label?.key) else []
+}
+
+// If this jumper is untraced, returns the port of the first other untraced one with its label.
+pub fn Walk.label_also_at(self, id: Id<Jumper>) -> Port? {
+  jumper = @jumpers.at(id)
+  if jumper.label is none or jumper.ends is :both(_) { return none }
+  other = try @untraced_with(jumper.label).first_where(each => each != id)
+  @jumpers.at(other).ends.ports()[0]
+}
+
 pub data NoSuchJumper { number: Int }
 
 pub fn NoSuchJumper.message(self) -> Text { "there's no jumper #{@number}" }
@@ -65,7 +88,17 @@ fn Walk.add(edit self, take label: Label?, take ends: FoundEnds) -> Id<Jumper> {
   @last_number += 1
   id = @jumpers.add(Jumper { number: @last_number, label, ends })
   @typed.push(id)
+  if ends is :one(_) { @untraced_by_label.get_or_insert(label?.key, []).push(id) }
   id
+}
+
+fn Walk.remove(edit self, id: Id<Jumper>) {
+  if edit @untraced_by_label.get(@jumpers.at(id).label?.key) is some(ids) {
+    ids.retain(each => each != id)
+  }
+
+  @typed.remove(@typed.find(id) else panic("every jumper is in typed"))
+  _ = @jumpers.remove(id)
 }
 
 // A label is trusted on at most one jumper, so a new ruling replaces an earlier one. An untraced
@@ -124,8 +157,7 @@ pub fn Walk.apply(edit self, step: Step) -> Id<Jumper> {
     :add(label, ends) => @add(label, ends)
     :remove(number) => {
       id = @numbered(number)
-      @typed.remove(@typed.find(id) else panic("every jumper is in typed"))
-      _ = @jumpers.remove(id)
+      @remove(id)
       id
     }
     :reclassify(number) => {
