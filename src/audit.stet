@@ -2,7 +2,7 @@
 import idmap { Id }
 import ./inventory { Inventory, Record }
 import ./matching { Class, Links, is_exact, shares_ends, shares_label }
-import ./walk { Jumper, Step, Walk, is_step }
+import ./walk { Jumper, Outcome, Step, Walk, is_step }
 
 pub type Audit {
   pub readonly inventory: Inventory,
@@ -75,13 +75,14 @@ pub fn Audit.disputed_record(self, id: Id<Jumper>) -> Id<Record>? {
 }
 
 // The jumper that a step was about, and the others whose records changed because of it.
-// `removed` holds the subject if it's no longer in the walk.
-pub data Change { subject: Id<Jumper>, removed: Jumper?, others: List<Id<Jumper>> }
+// `removed` holds the subject if it's no longer in the walk. `other_end` is the number of an
+// untraced jumper that has become part of the subject.
+pub data Change { subject: Id<Jumper>, removed: Jumper?, other_end: Int?, others: List<Id<Jumper>> }
 
 pub fn Audit.apply(edit self, step: Step) -> Change {
   claim identical(@inventory, old @inventory)
   claim if succeeds {
-    is_step(old @walk, @walk, step, result.subject)
+    is_step(old @walk, @walk, step, result.subject, result.other_end)
   } else {
     identical(self, old self)
   }
@@ -102,9 +103,9 @@ pub fn Audit.apply(edit self, step: Step) -> Change {
   }
 
   removed: Jumper? = if step is :remove(number) { @jumper(@walk.numbered(number)) } else { none }
-  subject = @walk.apply(step)
+  Outcome { subject, other_end } = @walk.apply(step)
   before = replace(edit @links, matching.link(@inventory, @walk))
   others =
     @walk.in_order().filter(id => id != subject and before.right_of(id) != @links.right_of(id))
-  Change { subject, removed, others }
+  Change { subject, removed, other_end, others }
 }

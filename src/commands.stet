@@ -1,6 +1,6 @@
 // The lines that a technician can type.
 import unicode
-import ./cabling { Ends, FoundEnds, Label, label_text, unknown_end }
+import ./cabling { Ends, FoundEnds, Label, key_of, label_text, unknown_end }
 import ./inventory { Inventory }
 import ./room { BadEnds, Panel, Room }
 import ./sheet { BadLine, visible }
@@ -104,20 +104,34 @@ pub fn line_for(step: Step) -> Text {
   }
 }
 
+// Stands in for ends that the room no longer has. A lost port goes by its key, so that the lines
+// which name it still meet at one jumper, and later jumpers keep their numbers.
+fn lost_ends(one: Str, other: Str, room: Room) -> FoundEnds? {
+  first = room.find(one) else key_of(one)
+  if other == unknown_end { return :one(first) }
+  second = room.find(other) else key_of(other)
+  :both(try (Ends.between(first, second) else Ends.between(one, other)))
+}
+
 // Returns the walk that results from these lines, each of which is a step. The room may have lost a
 // port since they were typed, which matters only if a jumper is still in it.
 pub fn replay(text: Str, room: Room) -> Walk {
   var found = Walk.new(), problem_by_number = Map<Int, BadLine>()
   for index, line in text.replace("\r\n", "\n").split_in(ascii_set("\r\n")) {
     {
+      var problem: BadLine? = none
       command = parse_with(line, (one, other) => room.found_ends(one, other) catch e {
-        problem_by_number[found.last_number + 1] = BadLine { line: index + 1, problem: e.message() }
-        if other == unknown_end { return :one(one) }
-        :both(Ends.between(one, other) else fail e)
+        problem = BadLine { line: index + 1, problem: e.message() }
+        lost_ends(one, other, room) else fail e
       })
 
       match command {
-        :step(step) => _ = found.apply(step) catch e { fail Refusal { reason: e.message() } }
+        :step(step) => {
+          outcome = found.apply(step) catch e { fail Refusal { reason: e.message() } }
+          if problem is some(bad) {
+            problem_by_number[found.jumpers.at(outcome.subject).number] = bad
+          }
+        }
         :blank => {}
         else => fail Refusal { reason: "this isn't a step of a walk" }
       }

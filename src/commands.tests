@@ -186,3 +186,10 @@ test "a port that's gone stops a walk just if a jumper is still in it" (
     expect replay(steps, room).jumpers.values == replay(steps, sample_room()).jumpers.values
   }
 }
+
+test "a lost port doesn't part the ends that were joined in it, however it was spelled" {
+  steps = "X1 A:1 ?\nX1 C:1 ?\nx1 a:1 c:1\nX2 A:2 B:2\n"
+  expect replay(steps, sample_room()) fails BadLine { line: 3, problem: "the room has no port c:1" }
+  resumed = replay("{steps}remove 1\n", sample_room())
+  expect resumed.jumpers.values.map(jumper => jumper.number) == [3]
+}

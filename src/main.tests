@@ -990,3 +990,25 @@ test "the question before a ruling leaves out an untraced jumper that gains a re
     press(process, "y\r", "now #2 untraced: - A:1 ? (order WO-1 has the ends A:1 B:1)")
   })
 }
+
+test "a line with both ends completes the first untraced jumper with its label in each port"
+    with scenarios {
+  with_tool(() => {
+    _ = answers(["Z A:3 ?", "- B:4 ?", "- A:4 ?", "- A:4 ?", "Y B:3 ?", "- B:1 ?"], exit_code: 3)
+    expect answers(["z B:3 A:3", "- A:4 B:4", "X1 A:1 B:1", "remove 3", "remove 2"], exit_code: 3)
+      == """
+        Going on with this walk: 0 matched, 0 mislabeled, 0 moved, 0 unordered, 6 untraced; 1 missing; 1 port in conflict.
+        #1 unordered: z A:3 B:3
+          CONFLICT: B:3 is claimed by #1, #5
+        #2 unordered: - A:4 B:4
+          #3 was its other end.
+          CONFLICT: A:4 is claimed by #2, #4
+        #7 matched: X1 A:1 B:1 (order WO-1)
+          now #6 untraced: - B:1 ?
+          CONFLICT: B:1 is claimed by #6, #7
+        Refused: there's no jumper #3.
+        #2 removed: - A:4 B:4
+        The walk is paused. Run the same command to go on, and type done to end it.
+        """
+  })
+}

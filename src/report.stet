@@ -130,8 +130,13 @@ pub fn change_lines(audit: Audit, change: Change) -> List<Text> {
     result.size > 0 and gives_class(result[0], "", audit, change.subject)
   }
 
+  claim if change.other_end is some(number) {
+    result.size > 1 and result[1] == "  #{number} was its other end."
+  }
+
   claim every at, id in change.others {
-    at + 1 < result.size and gives_class(result[at + 1], "  now ", audit, id)
+    line = at + if change.other_end is none { 1 } else { 2 }
+    line < result.size and gives_class(result[line], "  now ", audit, id)
   }
 
   claim reports_own_conflicts(result, audit, change.subject)
@@ -142,9 +147,15 @@ pub fn change_lines(audit: Audit, change: Change) -> List<Text> {
     jumper_line(audit, change.subject)
   }
 
+  joined: List<Text> = if change.other_end is some(number) {
+    ["  #{number} was its other end."]
+  } else {
+    []
+  }
+
   changed = change.others.map(id => "  now {jumper_line(audit, id)}")
   hints = ([change.subject] + change.others).filter_map(id => dispute_hint(audit, id))
-  [first] + changed + own_conflict_lines(audit, change.subject) + hints
+  [first] + joined + changed + own_conflict_lines(audit, change.subject) + hints
 }
 
 // `after` is the audit as it would be if the technician agreed. An untraced jumper may get another

@@ -145,7 +145,7 @@ fn Session.take_step(edit self, step: Step) {
   claim if succeeds {
     any Audit.apply(_, taken) returned made {
       taken == step
-        and is_step(old @audit.walk, @audit.walk, step, made.subject)
+        and is_step(old @audit.walk, @audit.walk, step, made.subject, made.other_end)
         and say(report.change_lines(@audit, made)) returned _
     }
   }

@@ -1,6 +1,6 @@
 // The jumpers that the technician has found so far.
 import idmap { Id, IdMap }
-import ./cabling { FoundEnds, Label, Port }
+import ./cabling { Ends, FoundEnds, Label, Port }
 
 // `number` is what the technician knows it by. `trusts_label` is set if they've ruled that it is
 // the connection that its label names, wherever its ends are.
@@ -60,6 +60,11 @@ fn Walk.untraced_with(self, label: Label?) -> [Id<Jumper>] {
   @untraced_by_label.get(label?.key) else []
 }
 
+// Returns the first untraced jumper in this port that has this label, or like it has none.
+pub fn Walk.untraced_at(self, label: Label?, port: Port) -> Id<Jumper>? {
+  @untraced_with(label).first_where(id => @jumpers.at(id).ends.has(port))
+}
+
 // If this jumper is untraced, returns the port of the first other untraced one with its label.
 pub fn Walk.label_also_at(self, id: Id<Jumper>) -> Port? {
   jumper = @jumpers.at(id)
@@ -92,13 +97,43 @@ fn Walk.add(edit self, take label: Label?, take ends: FoundEnds) -> Id<Jumper> {
   id
 }
 
-fn Walk.remove(edit self, id: Id<Jumper>) {
-  if edit @untraced_by_label.get(@jumpers.at(id).label?.key) is some(ids) {
-    ids.retain(each => each != id)
-  }
+// Takes a jumper out of the index of untraced ones, if it's there.
+fn unlist(edit by_label: Map<Text?, List<Id<Jumper>>>, label: Label?, id: Id<Jumper>) {
+  if edit by_label.get(label?.key) is some(ids) { ids.retain(each => each != id) }
+}
 
+fn Walk.remove(edit self, id: Id<Jumper>) {
+  unlist(edit @untraced_by_label, @jumpers.at(id).label, id)
   @typed.remove(@typed.find(id) else panic("every jumper is in typed"))
   _ = @jumpers.remove(id)
+}
+
+fn Walk.complete(edit self, id: Id<Jumper>, take label: Label?, take ends: Ends) {
+  unlist(edit @untraced_by_label, @jumpers.at(id).label, id)
+  @jumpers.at(id) = Jumper { number: @jumpers.at(id).number, label, ends: :both(ends) }
+}
+
+// `subject` is the jumper that a step was about. If the step made two untraced jumpers one,
+// `other_end` is the number that the higher of them had.
+pub data Outcome { subject: Id<Jumper>, other_end: Int? = none }
+
+// Completes the untraced jumpers that these are the ends of, or else adds a jumper.
+fn Walk.trace(edit self, label: Label?, ends: Ends) -> Outcome {
+  match (@untraced_at(label, ends.a), @untraced_at(label, ends.b)) {
+    (none, none) => Outcome { subject: @add(label, :both(ends)) }
+    (some(only), none) | (none, some(only)) => {
+      @complete(only, label, ends)
+      Outcome { subject: only }
+    }
+    (some(at_a), some(at_b)) => {
+      is_a_lower = @jumpers.at(at_a).number < @jumpers.at(at_b).number
+      (lower, higher) = if is_a_lower { (at_a, at_b) } else { (at_b, at_a) }
+      other_end = @jumpers.at(higher).number
+      @remove(higher)
+      @complete(lower, label, ends)
+      Outcome { subject: lower, other_end }
+    }
+  }
 }
 
 // A label is trusted on at most one jumper, so a new ruling replaces an earlier one. An untraced
@@ -132,38 +167,96 @@ pub spec fn is_unchanged(before: Walk, after: Walk, id: Id<Jumper>) -> Bool {
   }
 }
 
-// The step did what was asked to its subject, and no other jumper was added, lost or altered.
-pub spec fn is_step(before: Walk, after: Walk, step: Step, subject: Id<Jumper>) -> Bool {
-  others_stay = every id: Id<Jumper> { id == subject or is_unchanged(before, after, id) }
-  others_stay and match step {
-    :add(label, ends) => not before.jumpers.has(subject)
+// The jumper is untraced, in one of these ports, and has this label or like it has none.
+spec fn is_end_of(walk: Walk, id: Id<Jumper>, label: Label?, ends: FoundEnds) -> Bool {
+  walk.jumpers.get(id) is some(jumper)
+    and jumper.label?.key == label?.key
+    and jumper.ends is :one(port)
+    and ends is :both(both)
+    and both.has(port)
+}
+
+// The subject has the label and the ends as they were typed. It was one of the untraced jumpers
+// that they complete, or is new if there were none. A second, in its other port, may have become
+// part of it. No other jumper was added, lost or altered.
+spec fn is_addition(
+  before: Walk,
+  after: Walk,
+  label: Label?,
+  ends: FoundEnds,
+  subject: Id<Jumper>,
+  other_end: Int?,
+) -> Bool {
+  if before.jumpers.get(subject) is some(was) {
+    is_end_of(before, subject, label, ends)
+      and after.last_number == before.last_number
+      and after.jumpers.get(subject) == Jumper { number: was.number, label, ends }
+      and every id: Id<Jumper> {
+        if before.jumpers.get(id) is some(other) and other.number == other_end {
+          is_end_of(before, id, label, ends)
+            and other.ends != was.ends
+            and other.number > was.number
+            and not after.jumpers.has(id)
+        } else {
+          id == subject or is_unchanged(before, after, id)
+        }
+      }
+  } else {
+    other_end is none
       and after.last_number == before.last_number + 1
       and after.jumpers.get(subject) == Jumper { number: after.last_number, label, ends }
-    :remove(number) => before.jumpers.get(subject)?.number == number
-      and not after.jumpers.has(subject)
-      and after.last_number == before.last_number
-    :reclassify(number) => before.jumpers.get(subject)?.number == number
-      and is_unchanged(before, after, subject)
-      and after.last_number == before.last_number
+      and every id: Id<Jumper> {
+        not is_end_of(before, id, label, ends)
+          and (id == subject or is_unchanged(before, after, id))
+      }
   }
 }
 
-// Returns the jumper that the step is about.
-pub fn Walk.apply(edit self, step: Step) -> Id<Jumper> {
-  claim if succeeds { is_step(old self, self, step, result) } else { identical(self, old self) }
+// The step did what was asked to its subject, and no other jumper was added, lost or altered, but
+// for one that it names as the subject's other end.
+pub spec fn is_step(
+  before: Walk,
+  after: Walk,
+  step: Step,
+  subject: Id<Jumper>,
+  other_end: Int?,
+) -> Bool {
+  others_stay = other_end is none
+    and after.last_number == before.last_number
+    and every id: Id<Jumper> { id == subject or is_unchanged(before, after, id) }
+  match step {
+    :add(label, ends) => is_addition(before, after, label, ends, subject, other_end)
+    :remove(number) => others_stay
+      and before.jumpers.get(subject)?.number == number
+      and not after.jumpers.has(subject)
+    :reclassify(number) => others_stay
+      and before.jumpers.get(subject)?.number == number
+      and is_unchanged(before, after, subject)
+  }
+}
+
+// The inventory has no say here, so saved steps always give the same jumpers.
+pub fn Walk.apply(edit self, step: Step) -> Outcome {
+  claim if succeeds {
+    is_step(old self, self, step, result.subject, result.other_end)
+  } else {
+    identical(self, old self)
+  }
+
   claim if step is :add(_, _) { succeeds }
 
   match step {
-    :add(label, ends) => @add(label, ends)
+    :add(label, :both(ends)) => @trace(label, ends)
+    :add(label, :one(port)) => Outcome { subject: @add(label, :one(port)) }
     :remove(number) => {
       id = @numbered(number)
       @remove(id)
-      id
+      Outcome { subject: id }
     }
     :reclassify(number) => {
       id = @numbered(number)
       @toggle_trust(id)
-      id
+      Outcome { subject: id }
     }
   }
 }
