@@ -1,5 +1,6 @@
 // A walk, together with how it compares with the inventory.
 import idmap { Id }
+import ./cabling { FoundEnds, Label, Port }
 import ./inventory { Inventory, Record }
 import ./matching { Class, Links, is_exact, shares_ends, shares_label }
 import ./walk { Jumper, Outcome, Step, Walk, is_step }
@@ -72,6 +73,18 @@ pub fn Audit.disputed_record(self, id: Id<Jumper>) -> Id<Record>? {
   record = try @inventory.with_label(try @jumper(id).label)
   holder = @links.left_of(record) else return record
   if holder == id or @class_of(holder) is :matched { none } else { record }
+}
+
+// Returns the ends to record when just this one is typed. They're both of a record's if the label
+// and the port are that record's, and an untraced jumper has the label at its other port.
+pub fn Audit.ends_to_record(self, label: Label, port: Port) -> FoundEnds {
+  ordered = @record(@inventory.with_label(label) else return :one(port)).ends
+  far_port = if ordered.a == port { ordered.b } else { ordered.a }
+  if ordered.has(port) and @walk.untraced_at(label, far_port) is not none {
+    :both(ordered)
+  } else {
+    :one(port)
+  }
 }
 
 // The jumper that a step was about, and the others whose records changed because of it.

@@ -1,6 +1,7 @@
 // The conversation with the technician.
 import printf
 import ./audit { Audit }
+import ./cabling { Label, Port }
 import ./commands { Command, Refusal }
 import ./findings
 import ./keyboard { Keyboard }
@@ -74,6 +75,7 @@ fn Session.respond(edit self, line: [u8]) -> Ending? {
   text = line.utf8() else fail Refusal { reason: "the line isn't UTF-8" }
   match commands.parse(text, @room) {
     :step(:reclassify(number)) => @reclassify(number)
+    :step(:add(some(label), :one(port))) => @take_end(label, port)
     :step(step) => @take_step(step)
     :list => say(report.found_lines(@audit) + [report.totals(@audit)])
     :missing => say(report.missing_lines(@audit) + [report.totals(@audit)])
@@ -121,6 +123,17 @@ fn Session.reclassify(edit self, number: Int) {
     @take_step(:reclassify(number))
   } else {
     say(["Nothing is changed."])
+  }
+}
+
+// An end that completes a jumper is taken, and saved, as a step with both ends. So the jumper stays
+// whole when the walk is resumed, whatever the inventory then says.
+fn Session.take_end(edit self, label: Label, port: Port) {
+  commands.check_label(label, @room, @audit.inventory)
+  if @audit.walk.first_with(label, port) is some(id) {
+    say(["Already recorded as #{@audit.jumper(id).number}."])
+  } else {
+    @take_step(:add(label, @audit.ends_to_record(label, port)))
   }
 }
 

@@ -50,6 +50,14 @@ pub fn Walk.in_order(self) -> List<Id<Jumper>> {
   @typed
 }
 
+// Returns the first jumper, whole or untraced, that has this label and an end in this port.
+pub fn Walk.first_with(self, label: Label, port: Port) -> Id<Jumper>? {
+  @typed.first_where(id => {
+    jumper = @jumpers.at(id)
+    jumper.ends.has(port) and jumper.label is some(own) and own.key == label.key
+  })
+}
+
 // Returns the jumpers that have only one end, lowest number first.
 pub fn Walk.untraced(self) -> List<Id<Jumper>> {
   @typed.filter(id => @jumpers.at(id).ends is :one(_))
