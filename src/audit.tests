@@ -38,7 +38,7 @@ test "an audit agrees with the model after each step, and when it's resumed" (
   var expected = Model.new(each(three_orders, orders))
   var audit = audit_for(expected, Walk.new()), saved = ""
   for action in actions {
-    step = step_of(expected.act(action) else continue)
+    step = step_of(expected.act(action)?.saved else continue)
     _ = audit.apply(step)
     saved.add("{commands.line_for(step)}\n")
     expect real_findings(audit) == model_findings(expected)
@@ -54,11 +54,33 @@ test "reclassifying a disputed jumper always makes it moved" (
 ) {
   var expected = Model.new(each(three_orders, orders))
   var audit = audit_for(expected, Walk.new())
-  for action in actions { _ = audit.apply(step_of(expected.act(action) else continue)) }
+  for action in actions {
+    _ = audit.apply(step_of(expected.act(action)?.saved else continue))
+  }
+
   for id in audit.walk.in_order() {
     var trial = copy audit
     _ = trial.apply(:reclassify(audit.jumper(id).number))
     becomes_moved = audit.class_of(id) != :moved and trial.class_of(id) == :moved
     expect becomes_moved == (audit.disputed_record(id) is not none)
+  }
+}
+
+test "taking out the untraced jumpers changes no whole jumper's class or record" (
+  orders: List<Order>,
+  actions: List<Action>,
+) {
+  var expected = Model.new(each(three_orders, orders))
+  var audit = audit_for(expected, Walk.new())
+  for action in actions {
+    _ = audit.apply(step_of(expected.act(action)?.saved else continue))
+  }
+
+  var without = copy audit
+  for id in audit.walk.untraced() { _ = without.apply(:remove(audit.jumper(id).number)) }
+  for id in without.walk.in_order() {
+    expect without.class_of(id) == audit.class_of(id)
+    expect without.links.right_of(id) == audit.links.right_of(id)
+    expect without.disputed_record(id) == audit.disputed_record(id)
   }
 }

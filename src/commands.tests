@@ -165,19 +165,19 @@ test "a port that's gone stops a walk just if a jumper is still in it" (
   actions: List<Action>,
   gone: PortNumber,
 ) {
-  var cage = Model.new(three_orders), saved = List<Text>(), lines_of_jumpers = List<Int>()
+  var cage = Model.new(three_orders), saved = List<Text>(), line_by_number = Map<Int, Int>()
   for action in actions {
-    saved.push(cage.act(action) else continue)
-    if action is not :remove(_) | :reclassify(_) { lines_of_jumpers.push(saved.size) }
+    act = cage.act(action) else continue
+    saved.push(act.saved else continue)
+    if action is not :remove(_) | :reclassify(_) { line_by_number[act.number] = saved.size }
   }
 
   steps = saved.join("\n")
   port = port_names[gone]
   room = Room.read(panels_csv.replace("{port.replace(":", ",")}\n", ""))
-  if cage.verdicts().first_where(each => [each.cable.one, each.cable.other].has(gone))
-      is some(first) {
+  if cage.verdicts().first_where(each => each.cable.ports().has(gone)) is some(first) {
     expected = BadLine {
-      line: lines_of_jumpers[first.number - 1],
+      line: line_by_number[first.number],
       problem: "the room has no port {port}",
     }
 

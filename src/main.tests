@@ -321,6 +321,19 @@ test "all that's printed and saved agrees with the model, over a pause and a reo
   })
 }
 
+test "a walk agrees with the model, though the inventory changes at each pause" (
+  sittings: [(List<Order>, Actions); 3],
+) with scenarios {
+  with_tool(() => {
+    var cage = Model.new([])
+    for at, (orders, actions) in sittings {
+      cage.reorder(if at == 1 { orders } else { three_orders + orders })
+      write_file("inventory.csv", cage.inventory_csv())
+      check_sitting(edit cage, actions, is_done: at == 2)
+    }
+  })
+}
+
 test "whatever follows a ruling, reclassifying agrees with the model" (actions: Actions)
     with scenarios {
   with_tool(() => {
@@ -348,6 +361,23 @@ test "whatever fails, each step that was answered is kept, and none is cut short
     expect answers(four_steps[kept..] + ["done"])
       .contains("0 mislabeled, 1 moved, 0 unordered; 1 missing")
     expect read_file("walk/steps.txt") == four_steps.join("")
+  })
+}
+
+test "whatever fails, each end that was answered is kept, and joined as it was" with scenarios {
+  with_tool(() => {
+    typed: List<Text> = ["X1 A:1 ?\n", "Z A:3 ?\n", "Z B:3 ?\n", "X1 B:1 ?\n", "Z A:3 B:3\n"]
+    steps = typed.map(line => line.replace("X1 B:1 ?", "X1 A:1 B:1"))
+    result = simulate(() => run_command(arguments, input: typed.join("")))
+    answered = result.stdout.lines().count(line => line.starts_with("#"))
+    power_loss()
+
+    saved = read_file("walk/steps.txt") else ""
+    kept = saved.lines().size
+    expect answered <= kept <= answered + 1 and saved == steps[..kept].join("")
+    expect answers(typed[kept..] + ["done"])
+      .contains("1 matched, 0 mislabeled, 0 moved, 1 unordered;")
+    expect read_file("walk/steps.txt") == steps.join("")
   })
 }
 

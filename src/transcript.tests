@@ -1,8 +1,9 @@
 // Words the model's results as the program should print and save them.
-import ./model { Action, Cable, Conflict, Model, Verdict, port_names }
+import ./model { Act, Action, Cable, Conflict, Model, Verdict, port_names }
 
 fn ports(cable: Cable) -> List<Text> {
-  [cable.one, cable.other].sorted().map(port => port_names[port])
+  names = cable.ports().sorted().map(port => port_names[port])
+  if cable.other is none { names + ["?"] } else { names }
 }
 
 fn described(cable: Cable, letter: Str) -> Text {
@@ -10,6 +11,7 @@ fn described(cable: Cable, letter: Str) -> Text {
 }
 
 fn remark(verdict: Verdict) -> Text {
+  if verdict.also_at is some(port) { return "its label is also at {port_names[port]}" }
   if verdict.disputed is some(at) { return "disputed, as it has the label of order {at}" }
   if verdict.is_trusted and verdict.class == "moved" {
     "reclassified by the technician"
@@ -23,7 +25,7 @@ fn jumper_line(cage: Model, verdict: Verdict) -> Text {
   if verdict.record is some(at) {
     line.add(" (order {at}")
     if verdict.class == "mislabeled" { line.add(" has the label {cage.ordered[at].label_as("L")}") }
-    if verdict.class == "moved" {
+    if verdict.class is "moved" | "untraced" {
       line.add(" has the ends {ports(cage.ordered[at]).join(" ")}")
     }
 
@@ -49,6 +51,7 @@ pub fn jumper_lines(cage: Model) -> List<Text> {
 
 pub fn missing_lines(cage: Model) -> List<Text> {
   cage.missing().map(at => "missing: {described(cage.ordered[at], "L")} (order {at})")
+    + cage.verdicts().filter(each => each.class == "untraced").map(each => jumper_line(cage, each))
 }
 
 pub fn unseen_lines(cage: Model, panel: Str) -> List<Text> {
@@ -67,8 +70,10 @@ pub fn totals(cage: Model) -> Text {
   counts = ["matched", "mislabeled", "moved", "unordered"].map(
     class => "{verdicts.count(verdict => verdict.class == class)} {class}"
   )
+  untraced = verdicts.count(verdict => verdict.class == "untraced")
+  extra = if untraced > 0 { ", {untraced} untraced" } else { "" }
   in_conflict = cage.conflicts().size.with_noun("port", "ports")
-  "{counts.join(", ")}; {cage.missing().size} missing; {in_conflict} in conflict."
+  "{counts.join(", ")}{extra}; {cage.missing().size} missing; {in_conflict} in conflict."
 }
 
 // A line that's typed, and what's printed for it.
@@ -77,15 +82,13 @@ pub data Exchange { typed: Text, answer: List<Text>, is_refused: Bool = false }
 // Takes the action unless it should be refused. Returns none if there's nothing to type for it.
 pub fn exchange(edit cage: Model, action: Action) -> Exchange? {
   var next = copy cage
-  typed = try next.act(action)
-  before = cage.verdicts()
-  after = next.verdicts()
-  number = if action is :remove(_) | :reclassify(_) {
-    try typed.words().last()?.to_int()
-  } else {
-    (try after.last()).number
+  Act { typed, saved, number, other_end } = try next.act(action)
+  if saved is none {
+    return Exchange { typed, answer: ["Already recorded as #{number}."] }
   }
 
+  before = cage.verdicts()
+  after = next.verdicts()
   was = before.first_where(verdict => verdict.number == number)
   subject = after.filter(verdict => verdict.number == number)
 
@@ -108,6 +111,7 @@ pub fn exchange(edit cage: Model, action: Action) -> Exchange? {
     answer.push("#{number} removed: {described((try was).cable, "l")}")
   }
 
+  if other_end is some(higher) { answer.push("  #{higher} was its other end.") }
   for verdict in others { answer.push("  now {jumper_line(next, verdict)}") }
   for conflict in next.conflicts() {
     if conflict.numbers.has(number) { answer.push("  {conflict_line(conflict)}") }
