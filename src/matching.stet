@@ -103,8 +103,62 @@ fn link_by(edit links: Links, inventory: Inventory, walk: Walk, evidence: Eviden
 // The reasons to think that an untraced jumper is a record's, strongest first.
 type Clue = label_and_port | label | port
 
+spec fn points_to(clue: Clue, jumper: Jumper, record: Record) -> Bool {
+  jumper.ends is :one(port) and match clue {
+    :label_and_port => shares_label(jumper, record) and record.ends.has(port)
+    :label => shares_label(jumper, record)
+    :port => record.ends.has(port)
+  }
+}
+
+// The jumper has a record, or all that the clue points to are taken.
+spec fn has_chosen(
+  links: Links,
+  inventory: Inventory,
+  walk: Walk,
+  clue: Clue,
+  id: Id<Jumper>,
+) -> Bool {
+  every record: Id<Record> {
+    if walk.jumpers.has(id)
+        and inventory.records.has(record)
+        and points_to(clue, walk.jumpers.at(id), inventory.records.at(record)) {
+      links.right_of(id) is not none or links.left_of(record) is not none
+    }
+  }
+}
+
+// Each new link is an untraced jumper's, to a record that the clue points to.
+spec fn adds_only_untraced(
+  before: Links,
+  after: Links,
+  inventory: Inventory,
+  walk: Walk,
+  clue: Clue,
+) -> Bool {
+  every id: Id<Jumper> {
+    after.right_of(id) == before.right_of(id)
+      or (after.right_of(id) is some(record)
+        and walk.jumpers.has(id)
+        and inventory.records.has(record)
+        and points_to(clue, walk.jumpers.at(id), inventory.records.at(record)))
+  }
+}
+
 // Returns the inventory's first record that the clue points to and no jumper has.
 fn free_record(links: Links, inventory: Inventory, jumper: Jumper, clue: Clue) -> Id<Record>? {
+  claim if result is some(id) {
+    inventory.records.has(id)
+      and links.left_of(id) is none
+      and points_to(clue, jumper, inventory.records.at(id))
+  } else {
+    every id: Id<Record> {
+      if inventory.records.get(id) is some(record) and points_to(clue, jumper, record) {
+        links.left_of(id) is not none
+      }
+    }
+  }
+
   :one(port) = jumper.ends else return none
   if clue is :port {
     return inventory.with_port(port).first_where(id => links.left_of(id) is none)
@@ -123,7 +177,19 @@ fn link_untraced_by(
   untraced: [Id<Jumper>],
   clue: Clue,
 ) {
-  for id in untraced {
+  proved require links.joins(walk.jumpers, inventory.records)
+  proved require every id in untraced { walk.jumpers.has(id) }
+  claim links.joins(walk.jumpers, inventory.records)
+  claim keeps(old links, links)
+  claim adds_only_untraced(old links, links, inventory, walk, clue)
+  claim every id in untraced { has_chosen(links, inventory, walk, clue, id) }
+
+  for at, id in untraced {
+    invariant links.joins(walk.jumpers, inventory.records)
+    invariant keeps(old links, links)
+    invariant adds_only_untraced(old links, links, inventory, walk, clue)
+    invariant every done in untraced[..at] { has_chosen(links, inventory, walk, clue, done) }
+
     if links.right_of(id) is not none { continue }
     links.put(id, free_record(links, inventory, walk.jumpers.at(id), clue) else continue)
   }
@@ -152,17 +218,41 @@ pub spec fn exact_jumpers_win(inventory: Inventory, walk: Walk, links: Links) ->
   }
 }
 
-// No jumper without a record has the label, the ends or, if it's untraced, a port of a missing one.
-pub spec fn leaves_no_pair(inventory: Inventory, walk: Walk, links: Links) -> Bool {
-  every id: Id<Jumper> {
-    every record: Id<Record> {
-      if walk.jumpers.has(id)
-          and inventory.records.has(record)
-          and fits(walk.jumpers.at(id), inventory.records.at(record)) {
-        links.right_of(id) is not none or links.left_of(record) is not none
-      }
+// The jumper has a record, or none that it fits is missing.
+spec fn is_paired_off(inventory: Inventory, walk: Walk, links: Links, id: Id<Jumper>) -> Bool {
+  every record: Id<Record> {
+    if walk.jumpers.has(id)
+        and inventory.records.has(record)
+        and fits(walk.jumpers.at(id), inventory.records.at(record)) {
+      links.right_of(id) is not none or links.left_of(record) is not none
     }
   }
+}
+
+// No unordered jumper has the label or the ends of a missing record, and no untraced one without a
+// record has the label or a port of one.
+pub spec fn leaves_no_pair(inventory: Inventory, walk: Walk, links: Links) -> Bool {
+  every id: Id<Jumper> { is_paired_off(inventory, walk, links, id) }
+}
+
+fn link_whole(inventory: Inventory, walk: Walk) -> Links {
+  claim result.joins(walk.jumpers, inventory.records)
+  claim links_fit(inventory, walk, result)
+  claim exact_jumpers_win(inventory, walk, result)
+  claim every id: Id<Jumper> {
+    if walk.is_whole(id) {
+      is_paired_off(inventory, walk, result, id)
+    } else {
+      result.right_of(id) is none
+    }
+  }
+
+  var links: Links = Pairs.new()
+  link_by(edit links, inventory, walk, :label_and_ends)
+  link_by(edit links, inventory, walk, :trusted_label)
+  link_by(edit links, inventory, walk, :ends)
+  link_by(edit links, inventory, walk, :label)
+  links
 }
 
 // The whole walk is matched afresh each time, since a later jumper may have a better claim to a
@@ -182,13 +272,14 @@ pub fn link(inventory: Inventory, walk: Walk) -> Links {
   claim exact_jumpers_win(inventory, walk, result)
   claim leaves_no_pair(inventory, walk, result)
 
-  var links: Links = Pairs.new()
-  link_by(edit links, inventory, walk, :label_and_ends)
-  link_by(edit links, inventory, walk, :trusted_label)
-  link_by(edit links, inventory, walk, :ends)
-  link_by(edit links, inventory, walk, :label)
+  // Untraced jumpers get only the records that whole jumpers leave.
+  claim every id: Id<Jumper> {
+    if walk.is_whole(id) {
+      result.right_of(id) == link_whole(inventory, walk).right_of(id)
+    }
+  }
 
-  // These come last, so that they get only the records that whole jumpers leave.
+  var links = link_whole(inventory, walk)
   untraced = walk.untraced()
   link_untraced_by(edit links, inventory, walk, untraced, :label_and_port)
   link_untraced_by(edit links, inventory, walk, untraced, :label)

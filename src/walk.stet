@@ -58,8 +58,14 @@ pub fn Walk.first_with(self, label: Label, port: Port) -> Id<Jumper>? {
   })
 }
 
+pub spec fn Walk.is_whole(self, id: Id<Jumper>) -> Bool {
+  @jumpers.get(id) is some(jumper) and jumper.ends is :both(_)
+}
+
 // Returns the jumpers that have only one end, lowest number first.
 pub fn Walk.untraced(self) -> List<Id<Jumper>> {
+  claim every id: Id<Jumper> { result.has(id) == (@jumpers.has(id) and not @is_whole(id)) }
+
   @typed.filter(id => @jumpers.at(id).ends is :one(_))
 }
 
@@ -68,8 +74,21 @@ fn Walk.untraced_with(self, label: Label?) -> [Id<Jumper>] {
   @untraced_by_label.get(label?.key) else []
 }
 
+pub spec fn Walk.is_untraced_at(self, id: Id<Jumper>, label: Label?, port: Port) -> Bool {
+  @jumpers.get(id) is some(jumper)
+    and jumper.ends is :one(only)
+    and only == port
+    and jumper.label?.key == label?.key
+}
+
 // Returns the first untraced jumper in this port that has this label, or like it has none.
 pub fn Walk.untraced_at(self, label: Label?, port: Port) -> Id<Jumper>? {
+  claim if result is some(id) {
+    @is_untraced_at(id, label, port)
+  } else {
+    every id: Id<Jumper> { not @is_untraced_at(id, label, port) }
+  }
+
   @untraced_with(label).first_where(id => @jumpers.at(id).ends.has(port))
 }
 
@@ -111,12 +130,20 @@ fn unlist(edit by_label: Map<Text?, List<Id<Jumper>>>, label: Label?, id: Id<Jum
 }
 
 fn Walk.remove(edit self, id: Id<Jumper>) {
+  claim not @jumpers.has(id) and @last_number == old @last_number
+  claim every other: Id<Jumper> { other == id or is_unchanged(old self, self, other) }
+
   unlist(edit @untraced_by_label, @jumpers.at(id).label, id)
   @typed.remove(@typed.find(id) else panic("every jumper is in typed"))
   _ = @jumpers.remove(id)
 }
 
 fn Walk.complete(edit self, id: Id<Jumper>, take label: Label?, take ends: Ends) {
+  claim @jumpers.get(id)
+    == Jumper { number: (old self).jumpers.at(id).number, label, ends: :both(ends) }
+  claim @last_number == old @last_number
+  claim every other: Id<Jumper> { other == id or is_unchanged(old self, self, other) }
+
   unlist(edit @untraced_by_label, @jumpers.at(id).label, id)
   @jumpers.at(id) = Jumper { number: @jumpers.at(id).number, label, ends: :both(ends) }
 }
@@ -127,6 +154,8 @@ pub data Outcome { subject: Id<Jumper>, other_end: Int? = none }
 
 // Completes the untraced jumpers that these are the ends of, or else adds a jumper.
 fn Walk.trace(edit self, label: Label?, ends: Ends) -> Outcome {
+  claim is_addition(old self, self, label, :both(ends), result.subject, result.other_end)
+
   match (@untraced_at(label, ends.a), @untraced_at(label, ends.b)) {
     (none, none) => Outcome { subject: @add(label, :both(ends)) }
     (some(only), none) | (none, some(only)) => {
@@ -177,11 +206,8 @@ pub spec fn is_unchanged(before: Walk, after: Walk, id: Id<Jumper>) -> Bool {
 
 // The jumper is untraced, in one of these ports, and has this label or like it has none.
 spec fn is_end_of(walk: Walk, id: Id<Jumper>, label: Label?, ends: FoundEnds) -> Bool {
-  walk.jumpers.get(id) is some(jumper)
-    and jumper.label?.key == label?.key
-    and jumper.ends is :one(port)
-    and ends is :both(both)
-    and both.has(port)
+  ends is :both(both)
+    and (walk.is_untraced_at(id, label, both.a) or walk.is_untraced_at(id, label, both.b))
 }
 
 // The subject has the label and the ends as they were typed. It was one of the untraced jumpers
