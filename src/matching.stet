@@ -81,23 +81,56 @@ spec fn is_settled(
   }
 }
 
+// The jumper has no record, and the evidence points to a free one, which it points to for no such
+// jumper with a lower number.
+spec fn wins(
+  links: Links,
+  inventory: Inventory,
+  walk: Walk,
+  evidence: Evidence,
+  id: Id<Jumper>,
+) -> Bool {
+  walk.jumpers.get(id) is some(jumper)
+    and links.right_of(id) is none
+    and candidate(inventory, jumper, evidence) is some(record)
+    and links.left_of(record) is none
+    and every other: Id<Jumper> {
+      not (walk.jumpers.get(other) is some(rival)
+        and rival.number < jumper.number
+        and links.right_of(other) is none
+        and candidate(inventory, rival, evidence) == record)
+    }
+}
+
 // Gives each jumper that has no record the one that this evidence points to, unless it's taken.
-fn link_by(edit links: Links, inventory: Inventory, walk: Walk, evidence: Evidence) {
+fn link_by(take links: Links, inventory: Inventory, walk: Walk, evidence: Evidence) -> Links {
   proved require links.joins(walk.jumpers, inventory.records)
-  claim links.joins(walk.jumpers, inventory.records)
-  claim keeps(old links, links)
-  claim adds_only(old links, links, inventory, walk, evidence)
-  claim every id: Id<Jumper> { is_settled(links, inventory, walk, evidence, id) }
+  claim result.joins(walk.jumpers, inventory.records)
+  claim keeps(old links, result)
+  claim adds_only(old links, result, inventory, walk, evidence)
+  claim every id: Id<Jumper> { is_settled(result, inventory, walk, evidence, id) }
+  claim every id: Id<Jumper> {
+    (result.right_of(id) != (old links).right_of(id))
+      == wins(old links, inventory, walk, evidence, id)
+  }
 
   ids = walk.in_order()
   for at, id in ids {
     invariant links.joins(walk.jumpers, inventory.records)
     invariant every done in ids[..at] { is_settled(links, inventory, walk, evidence, done) }
+    invariant keeps(old links, links)
+    invariant adds_only(old links, links, inventory, walk, evidence)
+    invariant every each: Id<Jumper> {
+      (links.right_of(each) != (old links).right_of(each))
+        == (ids[..at].has(each) and wins(old links, inventory, walk, evidence, each))
+    }
 
     if links.right_of(id) is not none { continue }
     record = candidate(inventory, walk.jumpers.at(id), evidence) else continue
     if links.left_of(record) is none { links.put(id, record) }
   }
+
+  links
 }
 
 // The reasons to think that an untraced jumper is a record's, strongest first.
@@ -247,12 +280,10 @@ fn link_whole(inventory: Inventory, walk: Walk) -> Links {
     }
   }
 
-  var links: Links = Pairs.new()
-  link_by(edit links, inventory, walk, :label_and_ends)
-  link_by(edit links, inventory, walk, :trusted_label)
-  link_by(edit links, inventory, walk, :ends)
-  link_by(edit links, inventory, walk, :label)
-  links
+  exact = link_by(Pairs.new(), inventory, walk, :label_and_ends)
+  trusted = link_by(exact, inventory, walk, :trusted_label)
+  by_ends = link_by(trusted, inventory, walk, :ends)
+  link_by(by_ends, inventory, walk, :label)
 }
 
 // The whole walk is matched afresh each time, since a later jumper may have a better claim to a
@@ -304,6 +335,68 @@ pub fn class_of(inventory: Inventory, walk: Walk, links: Links, id: Id<Jumper>) 
   record = inventory.records.at(links.right_of(id) else return :unordered)
   if ends != record.ends { return :moved }
   if jumper.label is some(label) and label.key == record.label.key { :matched } else { :mislabeled }
+}
+
+spec fn have_same_whole_jumpers(one: Walk, other: Walk) -> Bool {
+  every id: Id<Jumper> {
+    if one.is_whole(id) or other.is_whole(id) { one.jumpers.get(id) == other.jumpers.get(id) }
+  }
+}
+
+spec fn agree(one: Links, other: Links) -> Bool {
+  every id: Id<Jumper> { one.right_of(id) == other.right_of(id) }
+}
+
+proof fn rounds_agree(
+  inventory: Inventory,
+  one: Walk,
+  other: Walk,
+  one_links: Links,
+  other_links: Links,
+  evidence: Evidence,
+) {
+  require have_same_whole_jumpers(one, other) and agree(one_links, other_links)
+  require one_links.joins(one.jumpers, inventory.records)
+  require other_links.joins(other.jumpers, inventory.records)
+  claim agree(
+    link_by(one_links, inventory, one, evidence),
+    link_by(other_links, inventory, other, evidence),
+  )
+
+  prove every id: Id<Jumper> {
+    wins(one_links, inventory, one, evidence, id)
+      == wins(other_links, inventory, other, evidence, id)
+  }
+}
+
+// Walks that differ only in their untraced jumpers give each whole one the same record and class.
+pub proof fn untraced_jumpers_change_no_whole_one(
+  inventory: Inventory,
+  one: Walk,
+  other: Walk,
+  id: Id<Jumper>,
+) {
+  require have_same_whole_jumpers(one, other)
+  require one.is_whole(id)
+  claim link(inventory, one).right_of(id) == link(inventory, other).right_of(id)
+  claim if link(inventory, one) returns one_links
+      and link(inventory, other) returns other_links
+      and class_of(inventory, one, one_links, id) returns one_class
+      and class_of(inventory, other, other_links, id) returns other_class {
+    one_class == other_class
+  }
+
+  // The two agree after each round of `link_whole`.
+  rounds_agree(inventory, one, other, Pairs.new(), Pairs.new(), :label_and_ends)
+  one_exact = link_by(Pairs.new(), inventory, one, :label_and_ends)
+  other_exact = link_by(Pairs.new(), inventory, other, :label_and_ends)
+  rounds_agree(inventory, one, other, one_exact, other_exact, :trusted_label)
+  one_trusted = link_by(one_exact, inventory, one, :trusted_label)
+  other_trusted = link_by(other_exact, inventory, other, :trusted_label)
+  rounds_agree(inventory, one, other, one_trusted, other_trusted, :ends)
+  one_by_ends = link_by(one_trusted, inventory, one, :ends)
+  other_by_ends = link_by(other_trusted, inventory, other, :ends)
+  rounds_agree(inventory, one, other, one_by_ends, other_by_ends, :label)
 }
 
 // Returns the records that no jumper was matched to.
