@@ -1,6 +1,6 @@
 // A walk, together with how it compares with the inventory.
 import idmap { Id }
-import ./cabling { FoundEnds, Label, Port }
+import ./cabling { Ends, FoundEnds, Label, Port }
 import ./inventory { Inventory, Record }
 import ./matching { Class, Links, is_exact, shares_ends, shares_label }
 import ./walk { Jumper, Outcome, Step, Walk, is_step }
@@ -75,9 +75,30 @@ pub fn Audit.disputed_record(self, id: Id<Jumper>) -> Id<Record>? {
   if holder == id or @class_of(holder) is :matched { none } else { record }
 }
 
+// These ends, of which `port` is one, were ordered under this label, and an untraced jumper has the
+// label at the other.
+pub spec fn Audit.may_join(self, label: Label, port: Port, ends: Ends) -> Bool {
+  is_ordered = any id: Id<Record> {
+    @inventory.records.get(id) is some(record)
+      and record.label.key == label.key
+      and record.ends == ends
+  }
+
+  is_ordered and any id: Id<Jumper> {
+    (ends.a == port and @walk.is_untraced_at(id, label, ends.b))
+      or (ends.b == port and @walk.is_untraced_at(id, label, ends.a))
+  }
+}
+
 // Returns the ends to record when just this one is typed. They're both of a record's if the label
 // and the port are that record's, and an untraced jumper has the label at its other port.
 pub fn Audit.ends_to_record(self, label: Label, port: Port) -> FoundEnds {
+  claim result.has(port)
+  claim if result is :both(ends) { @may_join(label, port, ends) }
+  claim every ends: Ends {
+    if @may_join(label, port, ends) { result == :both(ends) }
+  }
+
   ordered = @record(@inventory.with_label(label) else return :one(port)).ends
   far_port = if ordered.a == port { ordered.b } else { ordered.a }
   if ordered.has(port) and @walk.untraced_at(label, far_port) is not none {
@@ -104,12 +125,13 @@ pub fn Audit.apply(edit self, step: Step) -> Change {
     (result.removed is none) == @walk.jumpers.has(result.subject)
   }
 
-  // No other jumper changes class unless it's among the others.
+  // No other jumper changes class or record unless it's among the others.
   claim if succeeds {
     every id: Id<Jumper> {
       if @walk.jumpers.has(id)
           and id != result.subject
-          and @class_of(id) != (old self).class_of(id) {
+          and (@class_of(id) != (old self).class_of(id)
+            or @links.right_of(id) != (old @links).right_of(id)) {
         result.others.has(id)
       }
     }

@@ -1,4 +1,5 @@
 // The conversation with the technician.
+import idmap { Id }
 import printf
 import ./audit { Audit }
 import ./cabling { Label, Port }
@@ -7,7 +8,7 @@ import ./findings
 import ./keyboard { Keyboard }
 import ./report
 import ./room { Room }
-import ./walk { NoSuchJumper, Step, is_step }
+import ./walk { Jumper, NoSuchJumper, Step, is_step }
 import ./walk_folder { WalkFolder, adds_line }
 
 pub type Ending = done | paused
@@ -70,6 +71,19 @@ fn Session.respond(edit self, line: [u8]) -> Ending? {
   }
 
   claim Session.take_step.calls.size <= 1
+
+  // Two ends are joined only if they were typed on this line, or ordered under their label.
+  claim before Session.take_step(_, step) {
+    if step is :add(label, :both(ends)) {
+      any commands.parse(_, _) returned command {
+        command == :step(step)
+          or (command is :step(:add(some(typed), :one(port)))
+            and label == typed
+            and (old @audit).may_join(typed, port, ends))
+      }
+    }
+  }
+
   claim if succeeds and result == :done { Session.finish returned _ }
 
   text = line.utf8() else fail Refusal { reason: "the line isn't UTF-8" }
@@ -129,6 +143,23 @@ fn Session.reclassify(edit self, number: Int) {
 // An end that completes a jumper is taken, and saved, as a step with both ends. So the jumper stays
 // whole when the walk is resumed, whatever the inventory then says.
 fn Session.take_end(edit self, label: Label, port: Port) {
+  claim if succeeds {
+    not commands.may_hide_jumper(label, old @room, old @audit.inventory)
+  }
+
+  // The end is in the walk once it's answered for, and takes a step just if it's new.
+  claim if succeeds {
+    any id: Id<Jumper> { @audit.walk.has_end(id, label, port) }
+  }
+
+  claim if succeeds and Session.take_step never called {
+    any id: Id<Jumper> { (old @audit.walk).has_end(id, label, port) }
+  }
+
+  claim before Session.take_step(_, _) {
+    every id: Id<Jumper> { not (old @audit.walk).has_end(id, label, port) }
+  }
+
   commands.check_label(label, @room, @audit.inventory)
   if @audit.walk.first_with(label, port) is some(id) {
     say(["Already recorded as #{@audit.jumper(id).number}."])

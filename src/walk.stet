@@ -50,8 +50,21 @@ pub fn Walk.in_order(self) -> List<Id<Jumper>> {
   @typed
 }
 
+// The jumper has an end in this port, and has this label or like it has none.
+pub spec fn Walk.has_end(self, id: Id<Jumper>, label: Label?, port: Port) -> Bool {
+  @jumpers.get(id) is some(jumper) and jumper.ends.has(port) and jumper.label?.key == label?.key
+}
+
 // Returns the first jumper, whole or untraced, that has this label and an end in this port.
 pub fn Walk.first_with(self, label: Label, port: Port) -> Id<Jumper>? {
+  claim if result is some(id) {
+    @has_end(id, label, port) and every other: Id<Jumper> {
+      if @has_end(other, label, port) { @jumpers.at(id).number <= @jumpers.at(other).number }
+    }
+  } else {
+    every id: Id<Jumper> { not @has_end(id, label, port) }
+  }
+
   @typed.first_where(id => {
     jumper = @jumpers.at(id)
     jumper.ends.has(port) and jumper.label is some(own) and own.key == label.key
@@ -278,6 +291,19 @@ pub fn Walk.apply(edit self, step: Step) -> Outcome {
   }
 
   claim if step is :add(_, _) { succeeds }
+
+  // No end is lost, or parted from its label, unless its jumper is the one that's removed.
+  claim if succeeds {
+    every id: Id<Jumper> {
+      every port: Port {
+        if (old self).jumpers.get(id) is some(was)
+            and was.ends.has(port)
+            and step != :remove(was.number) {
+          @has_end(id, was.label, port) or @has_end(result.subject, was.label, port)
+        }
+      }
+    }
+  }
 
   match step {
     :add(label, :both(ends)) => @trace(label, ends)
