@@ -51,6 +51,13 @@ pub spec fn reports_missing(lines: [Text], audit: Audit) -> Bool {
   }
 }
 
+// Every untraced jumper has a line. Its record isn't missing, so nothing else would mention that.
+pub spec fn reports_untraced(lines: [Text], audit: Audit) -> Bool {
+  every id in audit.walk.untraced() {
+    any line in lines { gives_class(line, "", audit, id) }
+  }
+}
+
 fn described(jumper: Jumper, status: Str) -> Text {
   "#{jumper.number} {status}: {label_text(jumper.label)} {jumper.ends}"
 }
@@ -72,6 +79,7 @@ pub fn remark(audit: Audit, id: Id<Jumper>) -> Text? {
 
 fn jumper_line(audit: Audit, id: Id<Jumper>) -> Text {
   claim gives_class(result, "", audit, id)
+  claim not result.starts_with("missing")
 
   line = class_line(audit, id)
   "{line}; {remark(audit, id) else return line}"
@@ -175,6 +183,9 @@ pub fn found_lines(audit: Audit) -> List<Text> {
 
 // What's left to do: the records that nobody found, and then the jumpers that nobody traced.
 pub fn missing_lines(audit: Audit) -> List<Text> {
+  claim reports_missing(result, audit)
+  claim reports_untraced(result, audit)
+
   audit.missing().map(id => missing_line(audit, id))
     + audit.walk.untraced().map(id => jumper_line(audit, id))
 }
@@ -204,8 +215,8 @@ pub fn totals(audit: Audit) -> Text {
 // What's printed when the walk ends.
 pub fn closing_lines(audit: Audit) -> List<Text> {
   claim reports_conflicts(result, audit)
-
   claim reports_missing(result, audit)
+  claim reports_untraced(result, audit)
 
   missing_lines(audit) + conflict_lines(audit) + [totals(audit)]
 }

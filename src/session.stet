@@ -108,7 +108,9 @@ fn Session.respond(edit self, line: [u8]) -> Ending? {
 
 fn Session.finish(self) {
   claim any say(lines) returned _ {
-    report.reports_conflicts(lines, @audit) and report.reports_missing(lines, @audit)
+    report.reports_conflicts(lines, @audit)
+      and report.reports_missing(lines, @audit)
+      and report.reports_untraced(lines, @audit)
   }
 
   claim if succeeds {
