@@ -26,6 +26,9 @@ pub const help = """
   done                         end the walk, and save the findings
   quit                         pause the walk, to go on with it later
   Tab completes a port's name.
+  One end is an untraced jumper, unless a jumper already has its label and port. It becomes
+  whole when its ordered far end is typed with the same label, or when you type both ends.
+  Until then it can only get a record that no whole jumper has, which then isn't missing.
   """
 
 pub fn parse(line: Str, room: Room) -> Command {

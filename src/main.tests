@@ -427,7 +427,16 @@ test "a ruling can be undone once its rival is removed" with scenarios {
 test "help names each command, and a missing argument is refused" with scenarios {
   with_tool(() => {
     lines = answers(["help"], exit_code: 3).lines().map(line => copy line)
-    name = each("remove N", "reclassify N", "list", "missing", "check PANEL", "done", "quit")
+    name = each(
+      "LABEL PANEL:PORT ?",
+      "remove N",
+      "reclassify N",
+      "list",
+      "missing",
+      "check PANEL",
+      "done",
+      "quit",
+    )
     expect lines.any(line => line.starts_with(name))
     expect run_command("panels.csv inventory.csv").exit_code == 2
   })
