@@ -14,11 +14,14 @@ None.
 7. A jumper that the tool has answered for is never lost, even if the power fails. Nor is an end,
    unless its jumper is removed. Two untraced jumpers that are traced as one keep both their ends.
 8. A typed label with a port after its first word is never accepted, unless the inventory has that
-   label.
+   label. That goes for a port of the current panel that's typed short, too.
 9. Writing a hyphen as a dash never changes a jumper's class, or what's missing or in conflict.
 10. Two ends are never joined into one jumper unless they were typed on one line, or ordered under
     their label.
 11. An untraced jumper never changes a whole jumper's class or record.
+12. A port that's typed short is recorded on the panel that was current for that line, and never on
+    another.
+13. `at` never changes a jumper that's already recorded.
 
 ## Other rules
 - A jumper that has one record's ends and another's label is mislabeled and disputed, and the
@@ -37,9 +40,18 @@ None.
 - A line with both ends completes at most one untraced jumper in each port, the lowest-numbered.
 - An end that completes a jumper is saved in steps.txt as a line with both ends. A saved line that
   ends in `?` always adds a jumper, and an end that was already recorded isn't saved.
-- `check` shows a panel as its first row spells it, and an unknown one as typed, less Tab's colon.
-  If one panel's name is another's with a colon after it, that name means the longer one. After
-  `check`, Tab stops at the panel's colon.
+- `check` and `at` show a panel as its first row spells it, and an unknown one as typed, less Tab's
+  colon. If one panel's name is another's with a colon after it, that name means the longer one.
+  After either command, Tab stops at the panel's colon.
+- `at Rack 4`, with a space for the `_`, is refused as `check Rack 4` is, and leaves no current
+  panel. So does any refused line of two or more words that begins with `at`, unless its next-to-last
+  word has a colon, as a jumper's does. Other refusals, and `at` alone, keep the current panel.
+- An end that begins with a colon is short unless it's a port's full name. So if the room has `:Z:1`,
+  the current panel's port `Z:1` has to be typed in full.
+- A short port can't reach a panel with a longer name. At `PP`, `:2:1` is refused with `the room has
+  no port PP:2:1`, even if the panel `PP:2` has a port `1`.
+- steps.txt has every port in full, and no `at`. Short ports aren't read from it.
+- A terminal that can't show the line editor has no prompt, even at a panel.
 - A conflict isn't a class. Both jumpers keep theirs, and the port is reported as well.
 - A walk ends only at `done`. If the input just stops, the walk is paused.
 - A whole jumper is disputed if it has a record's label but wasn't matched to that record, and
