@@ -6,7 +6,16 @@ import ./room { BadEnds, Panel, Room }
 import ./sheet { BadLine, visible }
 import ./walk { Step, Walk }
 
-pub type Command = step(Step) | list | missing | check(panel: Text) | help | done | quit | blank
+pub type Command =
+  | step(Step)
+  | at(panel: Text)
+  | list
+  | missing
+  | check(panel: Text)
+  | help
+  | done
+  | quit
+  | blank
 
 // Why a line wasn't accepted.
 pub data Refusal { reason: Text }
@@ -45,6 +54,7 @@ fn parse_with(line: Str, find_ends: fn(Str, Str) -> FoundEnds fails BadEnds) -> 
     [] => :blank
     ["remove", number] => :step(:remove(parse_number(number)))
     ["reclassify", number] => :step(:reclassify(parse_number(number)))
+    ["at", _] => :at(words[1])
     ["list"] => :list
     ["missing"] => :missing
     ["check", _] => :check(words[1])
@@ -76,6 +86,14 @@ pub fn find_panel(typed: Str, room: Room) -> Panel {
   room.panel(typed)
     else room.panel(name)
     else fail Refusal { reason: "the room has no panel {name}" }
+}
+
+// Whether the line tries to name a panel, even with a space in the name. A jumper's label may begin
+// with "at" too, but a jumper's next-to-last word is a port, which has a colon.
+pub fn is_meant_as_at(line: Str) -> Bool {
+  shown = visible(line)
+  words = unicode.words(shown)
+  words.size >= 2 and words[0].lower_ascii() == "at" and not words[words.size - 2].has(':')
 }
 
 // The label has a port after its first word, and isn't a record's. So it may be a whole jumper that

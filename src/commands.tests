@@ -9,6 +9,7 @@ test "a jumper is a label of any number of words, and two ports" {
   expect parse("Bob's uplink A:1 B:2", room) == :step(:add(Label.read("Bob's uplink"), ends))
   expect parse("done A:1 B:2", room) == :step(:add(Label.read("done"), ends))
   expect parse("check A:1 B:2", room) == :step(:add(Label.read("check"), ends))
+  expect parse("at A:1 B:2", room) == :step(:add(Label.read("at"), ends))
   expect parse(each("- A:1 B:2", "\u{200b} A:1 B:2"), room) == :step(:add(none, ends))
 }
 

@@ -5,7 +5,7 @@ import terminal
 import extra/prompt
 import extra/term_ui as ui
 import ./commands
-import ./room { Room }
+import ./room { Panel, Room }
 
 // `waiting` holds the lines that were read together and haven't been returned yet.
 pub type Keyboard { editor: prompt.Input, waiting: Deque<List<u8>> = Deque(), plain: io.Reader? }
@@ -16,7 +16,7 @@ pub fn Keyboard.new() -> Keyboard {
 }
 
 // Returns none when the input has ended.
-pub fn Keyboard.next_line(edit self, room: Room) -> List<u8>? {
+pub fn Keyboard.next_line(edit self, room: Room, current: Panel?) -> List<u8>? {
   loop {
     if @waiting.pop_front() is some(line) { return line }
     if edit @plain is some(reader) {
@@ -25,6 +25,8 @@ pub fn Keyboard.next_line(edit self, room: Room) -> List<u8>? {
       continue
     }
 
+    // Only the label is replaced, so that the editor keeps its history.
+    @editor.label = prompt.Input.new("{current?.name else ""}> ", []).label
     typed = terminal.prompt(screen => with screen_io.ScreenIo = screen {
       @editor.read(complete: before => complete(before, room))
     }) catch terminal.NoTerminal(_) {

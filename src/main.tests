@@ -1,6 +1,7 @@
 // These tests run the real main on a simulated machine.
 import csv
 import file_details
+import extra/tui
 import server/scenarios {
   CommandResult, HostProcess, becomes_true, check_all_or_nothing, check_concurrent, read_file_bytes,
   power_loss, remove_file, set_disk_fault, read_file, run_command, start_command, write_file,
@@ -1345,5 +1346,46 @@ test "an end that's already recorded isn't saved, and a label is checked first" 
     expect printed[1].starts_with("Refused: the label has the port B:2 in it")
     expect printed[3] == "Already recorded as #2."
     expect read_file("walk/steps.txt") == "TO B:2 A:3 ?\nX1 B:1 ?\nx1 A:1 B:1\n"
+  })
+}
+
+test "at takes a panel's name as check does, and isn't a step" with scenarios {
+  with_tool(() => {
+    expect answers(["X1 A:1 B:1", "at a", "AT b:", "at C:", "list"], exit_code: 3) == """
+      #1 matched: X1 A:1 B:1 (order WO-1)
+      At A.
+      At B.
+      Refused: the room has no panel C.
+      #1 matched: X1 A:1 B:1 (order WO-1)
+      1 matched, 0 mislabeled, 0 moved, 0 unordered; 1 missing; 0 ports in conflict.
+      The walk is paused. Run the same command to go on, and type done to end it.
+      """
+    expect read_file("walk/steps.txt") == "X1 A:1 B:1\n"
+  })
+}
+
+fn screen(process: HostProcess) -> Text {
+  var pane = tui.Pane.new(80, 24, 0)
+  _ = pane.push(process.terminal_output().bytes)
+  pane.frame(0).text()
+}
+
+test "the prompt names the current panel, and the history is kept" with scenarios {
+  with_tool(() => {
+    process = start_command(arguments, has_terminal: true)
+    press(process, "at a\r", "At A.")
+    press(process, "at b\r", "At B.")
+    press(process, "at c\r", "Refused")
+    press(process, "\u{1b}[A\u{1b}[A\r", "At B.")
+    expect screen(process).contains("""
+      > at a
+      At A.
+      A> at b
+      At B.
+      B> at c
+      Refused: the room has no panel c.
+      > at b
+      At B.
+      """)
   })
 }

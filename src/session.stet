@@ -7,18 +7,19 @@ import ./commands { Command, Refusal }
 import ./findings
 import ./keyboard { Keyboard }
 import ./report
-import ./room { Room }
+import ./room { Panel, Room }
 import ./walk { Jumper, NoSuchJumper, Step, is_step }
 import ./walk_folder { WalkFolder, adds_line }
 
 pub type Ending = done | paused
 
-// `refused` counts the lines that weren't accepted.
+// `panel` is the current one, which isn't saved. `refused` counts the lines that weren't accepted.
 pub type Session {
   room: Room,
   audit: Audit,
   folder: WalkFolder,
   keyboard: Keyboard,
+  panel: Panel? = none,
   pub readonly refused: Int = 0,
 }
 
@@ -42,7 +43,7 @@ pub fn Session.run(edit self) -> Ending {
 }
 
 fn Session.converse(edit self) -> Ending {
-  while @keyboard.next_line(@room) is some(line) {
+  while @keyboard.next_line(@room, @panel) is some(line) {
     if @answer(line) is some(ending) { return ending }
   }
 
@@ -58,6 +59,8 @@ fn Session.answer(edit self, line: [u8]) -> Ending? {
       else => fail e
     }
 
+    // The technician has moved on, so the next lines mustn't land on the previous panel.
+    if commands.is_meant_as_at(line.utf8_lossy()) { @panel = none }
     @refused += 1
     say(["Refused: {reason}."])
     none
@@ -91,6 +94,11 @@ fn Session.respond(edit self, line: [u8]) -> Ending? {
     :step(:reclassify(number)) => @reclassify(number)
     :step(:add(some(label), :one(port))) => @take_end(label, port)
     :step(step) => @take_step(step)
+    :at(name) => {
+      panel = commands.find_panel(name, @room)
+      say(["At {panel.name}."])
+      @panel = panel
+    }
     :list => say(report.found_lines(@audit) + [report.totals(@audit)])
     :missing => say(report.missing_lines(@audit) + [report.totals(@audit)])
     :check(name) => say(report.unseen_lines(@audit, commands.find_panel(name, @room)))
