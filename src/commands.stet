@@ -40,8 +40,10 @@ pub const help = """
   Until then it can only get a record that no whole jumper has, which then isn't missing.
   """
 
-pub fn parse(line: Str, room: Room) -> Command {
-  parse_with(line, (one, other) => room.found_ends(one, other))
+pub fn parse(line: Str, room: Room, current: Panel? = none) -> Command {
+  parse_with(line, (one, other) => room.found_ends(one, other, current) catch e {
+    fail e.as_typed_at(current)
+  })
 }
 
 // A jumper takes at least three words and a command fewer, so any word can be a label.

@@ -194,3 +194,39 @@ test "a lost port doesn't part the ends that were joined in it, however it was s
   resumed = replay("{steps}remove 1\n", sample_room())
   expect resumed.jumpers.values.map(jumper => jumper.number) == [3]
 }
+
+test "either end may be short, and the first bad one is named" {
+  room = sample_room()
+  at_a = room.panel("a")
+  expect parse(each("X :1 B:2", "X b:2 :1"), room, at_a) == parse("X A:1 B:2", room)
+  expect parse("X :2 :1", room, at_a) == parse("X A:1 A:2", room)
+  expect parse("X :1 ?", room, at_a) == parse("X A:1 ?", room)
+  expect parse(each("X :9 ?", "X :9 B:9", "X :9 :8", "X B:1 :9"), room, at_a) fails Refusal {
+    reason: "the room has no port A:9",
+  }
+
+  expect parse(each("X :9 ?", "X :9 B:9", "X :9 :8", "X B:1 :9"), room) fails Refusal {
+    reason: "type at PANEL before :9",
+  }
+
+  expect parse("X B:9 :9", room, each(at_a, none)) fails Refusal {
+    reason: "the room has no port B:9",
+  }
+}
+
+test "a short port stays on its panel, and a full name comes first" {
+  room = Room.read("panel,port\nPP,Z:1\nPP,3:1\nPP:2,1\nPP:,1\nPPX,1\n:Z,1\n")
+  at_pp = room.panel("PP")
+  expect parse("X :3:1 :z:1", room, at_pp) == parse("X PP:3:1 :Z:1", room)
+  word = each(":2:1", "::1", ":")
+  expect parse("X {word} ?", room, at_pp) fails Refusal { reason: "the room has no port PP{word}" }
+  expect parse("X X:1 ?", room, at_pp) fails Refusal { reason: "the room has no port X:1" }
+}
+
+test "saved steps have no current panel" {
+  expect replay("at A\n", sample_room()) fails BadLine { line: 1, .. }
+  expect replay("X1 :Z:1 ?\n", sample_room()) fails BadLine {
+    line: 1,
+    problem: "the room has no port :Z:1",
+  }
+}

@@ -72,38 +72,60 @@ pub fn Room.panel(self, name: Str) -> Panel? {
   }
 }
 
-pub type BadEnds = unknown_port(Text) | same_port(Port)
+// Returns the port that a typed word names. That's its full name, or else a colon and the name of
+// one of the current panel's ports.
+pub fn Room.find_at(self, word: Str, current: Panel?) -> Port? {
+  if @find(word) is some(port) { return port }
+  if not word.starts_with(":") { return none }
+  panel = try current
+  port = try @find("{panel.name}{word}")
+
+  // Names may have colons in them, so PP and :2:1 could spell a port of the panel PP:2.
+  if panel.ports.has(port) { port } else { none }
+}
+
+pub type BadEnds = unknown_port(Text) | no_panel(short: Text) | same_port(Port)
+
+// Says what's wrong with ends that the technician typed, where an unknown name may be a short one.
+pub fn BadEnds.as_typed_at(self, current: Panel?) -> BadEnds {
+  if self is :unknown_port(word) and word.starts_with(":") {
+    if current is some(panel) { :unknown_port("{panel.name}{word}") } else { :no_panel(word) }
+  } else {
+    self
+  }
+}
 
 pub fn BadEnds.message(self) -> Text {
   match self {
     :unknown_port(name) => "the room has no port {name}"
+    :no_panel(short) => "type at PANEL before {short}"
     :same_port(port) => "both ends are {port}"
   }
 }
 
-// Returns the ends that have these full names.
-pub fn Room.ends(self, one: Str, other: Str) -> Ends {
+// Returns the ends that have these names, which are full ones unless there's a current panel.
+pub fn Room.ends(self, one: Str, other: Str, current: Panel? = none) -> Ends {
   // Any two different ports of the room are accepted, and they are the ends.
-  claim if @find(one) is some(one_port)
-      and @find(other) is some(other_port)
+  claim if @find_at(one, current) is some(one_port)
+      and @find_at(other, current) is some(other_port)
       and one_port != other_port {
     succeeds and result.has(one_port) and result.has(other_port)
   } else {
     fails
   }
 
-  first = @find(one) else fail BadEnds.unknown_port(one)
-  second = @find(other) else fail BadEnds.unknown_port(other)
+  first = @find_at(one, current) else fail BadEnds.unknown_port(one)
+  second = @find_at(other, current) else fail BadEnds.unknown_port(other)
   Ends.between(first, second) else fail BadEnds.same_port(first)
 }
 
 // Returns the ends that a jumper's last two words name, of which the second may be unknown.
-pub fn Room.found_ends(self, one: Str, other: Str) -> FoundEnds {
-  if other != unknown_end { return :both(@ends(one, other)) }
-  :one(@find(one) else fail BadEnds.unknown_port(one))
+pub fn Room.found_ends(self, one: Str, other: Str, current: Panel? = none) -> FoundEnds {
+  if other != unknown_end { return :both(@ends(one, other, current)) }
+  :one(@find_at(one, current) else fail BadEnds.unknown_port(one))
 }
 
 // Two names that are accepted in one order are accepted in the other, as the same ends.
-pub proof fn either_name_may_come_first(room: Room, one: Str, other: Str) {
-  claim if room.ends(one, other) returns ends { room.ends(other, one) == ends }
+pub proof fn either_name_may_come_first(room: Room, one: Str, other: Str, current: Panel?) {
+  claim if room.ends(one, other, current) returns ends { room.ends(other, one, current) == ends }
 }

@@ -78,7 +78,7 @@ fn Session.respond(edit self, line: [u8]) -> Ending? {
   // Two ends are joined only if they were typed on this line, or ordered under their label.
   claim before Session.take_step(_, step) {
     if step is :add(label, :both(ends)) {
-      any commands.parse(_, _) returned command {
+      any commands.parse(_, _, _) returned command {
         command == :step(step)
           or (command is :step(:add(some(typed), :one(port)))
             and label == typed
@@ -90,7 +90,7 @@ fn Session.respond(edit self, line: [u8]) -> Ending? {
   claim if succeeds and result == :done { Session.finish returned _ }
 
   text = line.utf8() else fail Refusal { reason: "the line isn't UTF-8" }
-  match commands.parse(text, @room) {
+  match commands.parse(text, @room, @panel) {
     :step(:reclassify(number)) => @reclassify(number)
     :step(:add(some(label), :one(port))) => @take_end(label, port)
     :step(step) => @take_step(step)
