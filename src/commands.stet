@@ -98,20 +98,26 @@ pub fn is_meant_as_at(line: Str) -> Bool {
   words.size >= 2 and words[0].lower_ascii() == "at" and not words[words.size - 2].has(':')
 }
 
-// The label has a port after its first word, and isn't a record's. So it may be a whole jumper that
-// ran into the next one's label.
-pub spec fn may_hide_jumper(label: Label, room: Room, inventory: Inventory) -> Bool {
-  inventory.with_label(label) is none
-    and any at, word in unicode.words(label.text) { at > 0 and room.find(word) is not none }
+// The label has a port after its first word, full or short, and isn't a record's. So it may be a
+// whole jumper that ran into the next one's label.
+pub spec fn may_hide_jumper(
+  label: Label,
+  room: Room,
+  current: Panel?,
+  inventory: Inventory,
+) -> Bool {
+  inventory.with_label(label) is none and any at, word in unicode.words(label.text) {
+    at > 0 and room.find_at(word, current) is not none
+  }
 }
 
 // This is for new lines alone, so that saved steps open whatever the files now say of their labels.
-pub fn check_label(label: Label, room: Room, inventory: Inventory) {
-  claim fails == may_hide_jumper(label, room, inventory)
+pub fn check_label(label: Label, room: Room, current: Panel?, inventory: Inventory) {
+  claim fails == may_hide_jumper(label, room, current, inventory)
 
   if inventory.with_label(label) is not none { return }
   for at, word in unicode.words(label.text) {
-    if at > 0 and room.find(word) is some(port) {
+    if at > 0 and room.find_at(word, current) is some(port) {
       advice = "type one jumper on a line, or join the label's words with _"
       fail Refusal { reason: "the label has the port {port} in it; {advice}" }
     }

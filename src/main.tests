@@ -1601,3 +1601,26 @@ test "other refusals keep the current panel" with scenarios {
     expect short_port_after(line) == "#1 untraced: Z A:3 ?"
   })
 }
+
+test "two jumpers with short ports that run together on one line are refused" with scenarios {
+  with_tool(() => {
+    write_file("inventory.csv", inventory_csv + "WO-3,TO :3,A,3,B,3\n")
+    typed = """
+      Z :1 A:4 ?
+      at A
+      X1 :1 ?X2 :2 ?
+      X1 :1 B:1X2 :2 B:2
+      TO :3 :3 B:3
+      :1 TO :9 :1 ?
+      """
+    expect answers(typed.lines(), exit_code: 3, orders: 3) == """
+      #1 untraced: Z :1 A:4 ?
+      At A.
+      Refused: the label has the port A:1 in it; type one jumper on a line, or join the label's words with _.
+      Refused: the label has the port A:1 in it; type one jumper on a line, or join the label's words with _.
+      #2 matched: TO :3 A:3 B:3 (order WO-3)
+      #3 untraced: :1 TO :9 A:1 ? (order WO-1 has the ends A:1 B:1)
+      The walk is paused. Run the same command to go on, and type done to end it.
+      """
+  })
+}

@@ -154,7 +154,7 @@ fn Session.reclassify(edit self, number: Int) {
 // whole when the walk is resumed, whatever the inventory then says.
 fn Session.take_end(edit self, label: Label, port: Port) {
   claim if succeeds {
-    not commands.may_hide_jumper(label, old @room, old @audit.inventory)
+    not commands.may_hide_jumper(label, old @room, old @panel, old @audit.inventory)
   }
 
   // The end is in the walk once it's answered for, and takes a step just if it's new.
@@ -170,7 +170,7 @@ fn Session.take_end(edit self, label: Label, port: Port) {
     every id: Id<Jumper> { not (old @audit.walk).has_end(id, label, port) }
   }
 
-  commands.check_label(label, @room, @audit.inventory)
+  commands.check_label(label, @room, @panel, @audit.inventory)
   if @audit.walk.first_with(label, port) is some(id) {
     say(["Already recorded as #{@audit.jumper(id).number}."])
   } else {
@@ -191,7 +191,7 @@ fn Session.take_step(edit self, step: Step) {
   // No jumper is saved, or answered for, with another in its label.
   claim before WalkFolder.save_step(_, _) {
     if step is :add(some(label), _) {
-      not commands.may_hide_jumper(label, old @room, old @audit.inventory)
+      not commands.may_hide_jumper(label, old @room, old @panel, old @audit.inventory)
     }
   }
 
@@ -204,7 +204,7 @@ fn Session.take_step(edit self, step: Step) {
     }
   }
 
-  if step is :add(some(label), _) { commands.check_label(label, @room, @audit.inventory) }
+  if step is :add(some(label), _) { commands.check_label(label, @room, @panel, @audit.inventory) }
   change = @audit.apply(step)
   @folder.save_step(commands.line_for(step))
   say(report.change_lines(@audit, change))
