@@ -21,7 +21,7 @@ pub type Command =
 pub data Refusal { reason: Text }
 
 pub const names: List<Text> = [
-  "remove", "reclassify", "list", "missing", "check", "done", "quit", "help",
+  "at", "remove", "reclassify", "list", "missing", "check", "done", "quit", "help",
 ]
 
 pub const help = """

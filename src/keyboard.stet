@@ -28,7 +28,7 @@ pub fn Keyboard.next_line(edit self, room: Room, current: Panel?) -> List<u8>? {
     // Only the label is replaced, so that the editor keeps its history.
     @editor.label = prompt.Input.new("{current?.name else ""}> ", []).label
     typed = terminal.prompt(screen => with screen_io.ScreenIo = screen {
-      @editor.read(complete: before => complete(before, room))
+      @editor.read(complete: before => complete(before, room, current))
     }) catch terminal.NoTerminal(_) {
       @plain = io.stdin()
       continue
@@ -65,17 +65,17 @@ fn confirm_plainly(edit reader: io.Reader, question: Str) -> Bool {
   false
 }
 
-// Completes a command in the first word, a panel after `check`, and a port in any other. Labels
-// aren't completed, since offering the ordered ones would hide a wrong one.
-fn complete(before: Str, room: Room) -> ui.Completions {
+// Completes a command in the first word, a panel after `at` or `check`, and a port in any other.
+// Labels aren't completed, since offering the ordered ones would hide a wrong one.
+fn complete(before: Str, room: Room, current: Panel? = none) -> ui.Completions {
   word = before.cut_last(' ').1 else before
   start = before.size - word.size
   candidates = if before[..start].is_blank() {
     commands.names.filter(name => name.starts_with(word.lower_ascii()))
-  } else if before[..start].trim().lower_ascii() == "check" {
+  } else if before[..start].trim().lower_ascii() is "at" | "check" {
     room.panel_completions(word)
   } else {
-    room.completions(word)
+    room.short_completions(word, current) + room.completions(word)
   }
 
   ui.Completions { start, candidates }

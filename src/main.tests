@@ -1624,3 +1624,23 @@ test "two jumpers with short ports that run together on one line are refused" wi
       """
   })
 }
+
+test "at a terminal, Tab completes at, its panel and a short port" with scenarios {
+  with_tool(() => {
+    write_file("panels.csv", panels_csv + "SW-1,Gi1/0/1\nSW-1,Tx 2\n")
+    process = start_command(arguments, has_terminal: true)
+    press(process, "a\t s\t\r", "At SW-1.")
+    press(process, "Z :g\t :t\t\r", "#1 unordered: Z SW-1:Gi1/0/1 SW-1:Tx_2")
+    expect screen(process).contains("> at SW-1:\nAt SW-1.\nSW-1> Z :Gi1/0/1 :Tx_2\n")
+  })
+}
+
+test "a panel's name can't control the terminal from the prompt" with scenarios {
+  with_tool(() => {
+    write_file("panels.csv", panels_csv + "P\u{1b}[2J,1\n")
+    process = start_command(arguments, has_terminal: true)
+    press(process, "at p\t\r", "At P")
+    press(process, "Z :1 ?\r", "#1 untraced")
+    expect not process.terminal_output().contains("P\u{1b}[2J")
+  })
+}

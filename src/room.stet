@@ -84,6 +84,22 @@ pub fn Room.find_at(self, word: Str, current: Panel?) -> Port? {
   if panel.ports.has(port) { port } else { none }
 }
 
+// Returns the current panel's ports, in their short form, that begin like this. One that would be
+// read as another port's full name is left out.
+pub fn Room.short_completions(self, typed: Str, current: Panel?) -> List<Text> {
+  panel = current else return []
+  if not typed.starts_with(":") { return [] }
+  prefix = key_of(typed)
+  var choices = List<Text>()
+  for _, listing in @ports {
+    if not panel.ports.has(listing.port) { continue }
+    short = ":{listing.port.trim_prefix(listing.panel)}"
+    if key_of(short).starts_with(prefix) and @find(short) is none { choices.push(short) }
+  }
+
+  choices
+}
+
 pub type BadEnds = unknown_port(Text) | no_panel(short: Text) | same_port(Port)
 
 // Says what's wrong with ends that the technician typed, where an unknown name may be a short one.

@@ -49,9 +49,7 @@ fn spelled(name: Name) -> Text {
   picks.filter_map(pick => characters[Int(try pick) % characters.size]).join("")
 }
 
-test "whatever part of a port's name is typed, Tab adds to it and leads to the port" (
-  ports: List<(Name, Name)>,
-) {
+fn room_with(ports: [(Name, Name)]) -> Room {
   var text = "panel,port\n"
   for (panel, port) in ports {
     longer = "{text}{spelled(panel)},{spelled(port)}\n"
@@ -59,13 +57,42 @@ test "whatever part of a port's name is typed, Tab adds to it and leads to the p
     text = longer
   }
 
-  room = Room.read(text)
+  Room.read(text)
+}
+
+test "whatever part of a port's name is typed, Tab adds to it and leads to the port" (
+  ports: List<(Name, Name)>,
+) {
+  room = room_with(ports)
   for name, _ in room.ports {
     for (at, _) in unicode.char_indices(name) {
       typed = name[..at]
       offered = room.completions(typed).map(each => key_of(each))
       expect offered.all(each => each.starts_with(typed)) and Set.of(offered).size == offered.size
       expect offered.any(each => each.size > typed.size and name.starts_with(each))
+    }
+  }
+}
+
+test "in any room, a short name and Tab reach just the current panel's ports" (
+  ports: List<(Name, Name)>,
+) {
+  room = room_with(ports)
+  for (panel_name, _) in ports {
+    current = room.panel(spelled(panel_name))
+    offered = room.short_completions(":", current)
+    for (_, port_name) in ports {
+      short = ":{spelled(port_name)}"
+      if room.find(short) is some(port) {
+        expect room.find_at(short, current) == port
+        expect not offered.any(each => key_of(each) == key_of(short))
+        continue
+      }
+
+      listing = room.ports.get(key_of(spelled(panel_name) + short))
+      is_own = listing is some(row) and key_of(row.panel) == key_of("{spelled(panel_name)}:")
+      expect room.find_at(short, current) == if is_own { listing?.port } else { none }
+      expect offered.any(each => key_of(each) == key_of(short)) == is_own
     }
   }
 }
