@@ -6,7 +6,7 @@ import server/scenarios {
   CommandResult, HostProcess, becomes_true, check_all_or_nothing, check_concurrent, read_file_bytes,
   power_loss, remove_file, set_disk_fault, read_file, run_command, start_command, write_file,
 }
-import ./model { Action, Model, Order, three_orders }
+import ./model { Action, Line, Model, Order, three_orders }
 import ./samples { inventory_csv, inventory_header, panels_csv, with_dashes, with_hyphens }
 import ./transcript
 
@@ -265,8 +265,12 @@ test "a refused line fails a piped run, but not one at a terminal" with scenario
   })
 }
 
-// Runs the program once on these actions, and compares all that it prints and saves with the model.
 fn check_sitting(edit cage: Model, actions: [Action], is_done: Bool) {
+  check_lines(edit cage, actions.map(action => Line.action(action)), is_done)
+}
+
+// Runs the program once on these lines, and compares all that it prints and saves with the model.
+fn check_lines(edit cage: Model, lines: [Line], is_done: Bool) {
   ordered = cage.ordered.size.with_noun("ordered connection", "ordered connections")
   var typed = List<Text>(), refused = 0
   var printed: List<Text> = [
@@ -276,8 +280,9 @@ fn check_sitting(edit cage: Model, actions: [Action], is_done: Bool) {
     printed.push("Going on with this walk: {transcript.totals(cage)}")
   }
 
-  for action in actions {
-    exchange = transcript.exchange(edit cage, action) else continue
+  var panel: Text? = none
+  for line in lines {
+    exchange = transcript.exchange_at(edit cage, edit panel, line) else continue
     typed.push(exchange.typed)
     printed += exchange.answer
     refused += Int(exchange.is_refused)
@@ -319,6 +324,18 @@ test "all that's printed and saved agrees with the model, over a pause and a reo
     var cage = Model.new(each(three_orders, orders))
     write_file("inventory.csv", cage.inventory_csv())
     for at, actions in sittings { check_sitting(edit cage, actions, is_done: at > 0) }
+  })
+}
+
+type Lines = List<Line> where it.size <= 24
+
+test "a walk with at and short ports agrees with the model, over a pause and a reopening" (
+  sittings: [Lines; 3],
+) with scenarios {
+  with_tool(() => {
+    var cage = Model.new(three_orders)
+    write_file("inventory.csv", cage.inventory_csv())
+    for at, lines in sittings { check_lines(edit cage, lines, is_done: at > 0) }
   })
 }
 

@@ -18,6 +18,14 @@ pub type Action =
 
 pub const port_names: List<Text> = ["A:1", "A:2", "A:3", "B:1", "B:2", "B:3"]
 
+// The room has no panel C, and no panel has the port 9 that `lacking` stands for.
+pub type PanelName = a | b | c
+pub type ShortNumber = Int where 1 <= it <= 3
+pub type TypedEnd = full(PortNumber) | short(ShortNumber) | lacking
+
+// A line of a walk in which panels may be named once.
+pub type Line = action(Action) | at(PanelName) | jumper(LabelNumber?, TypedEnd, TypedEnd?)
+
 // `other` is none if the cable is untraced.
 pub data Cable { label: Int?, one: Int, other: Int? }
 data Entry { number: Int, cable: Cable, is_trusted: Bool = false }

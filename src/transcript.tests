@@ -1,5 +1,7 @@
 // Words the model's results as the program should print and save them.
-import ./model { Act, Action, Cable, Conflict, Model, Verdict, port_names }
+import ./model {
+  Act, Action, Cable, Conflict, Line, Model, PortNumber, TypedEnd, Verdict, port_names,
+}
 
 fn ports(cable: Cable) -> List<Text> {
   names = cable.ports().sorted().map(port => port_names[port])
@@ -80,7 +82,7 @@ pub fn totals(cage: Model) -> Text {
 pub data Exchange { typed: Text, answer: List<Text>, is_refused: Bool = false }
 
 // Takes the action unless it should be refused. Returns none if there's nothing to type for it.
-pub fn exchange(edit cage: Model, action: Action) -> Exchange? {
+fn exchange(edit cage: Model, action: Action) -> Exchange? {
   var next = copy cage
   Act { typed, saved, number, other_end } = try next.act(action)
   if saved is none {
@@ -123,6 +125,55 @@ pub fn exchange(edit cage: Model, action: Action) -> Exchange? {
 
   cage = next
   Exchange { typed, answer }
+}
+
+fn refusal(typed: Str, reason: Str) -> Exchange {
+  Exchange { typed, answer: ["Refused: {reason}."], is_refused: true }
+}
+
+fn written(end: TypedEnd) -> Text {
+  match end {
+    :full(port) => port_names[port]
+    :short(number) => ":{number}"
+    :lacking => ":9"
+  }
+}
+
+// `panel` is the current one. A line with short ports is answered as if they'd been typed in full.
+pub fn exchange_at(edit cage: Model, edit panel: Text?, line: Line) -> Exchange? {
+  match line {
+    :action(action) => exchange(edit cage, action)
+    :at(:c) => {
+      panel = none
+      refusal("at c", "the room has no panel c")
+    }
+    :at(known) => {
+      panel = known.name.upper_ascii()
+      Exchange { typed: "at {known.name}", answer: ["At {known.name.upper_ascii()}."] }
+    }
+    :jumper(label, one, other) => {
+      ends: List<TypedEnd> = if other is some(second) { [one, second] } else { [one] }
+      label_word = label.map(number => "l{number}") else "-"
+      typed = "{label_word} {written(one)} {other.map(written) else "?"}"
+      var found = List<PortNumber>()
+      for end in ends {
+        var name = written(end)
+        if end is not :full(_) {
+          name = (panel else return refusal(typed, "type at PANEL before {name}")) + name
+        }
+
+        found.push(port_names.find(name) else return refusal(typed, "the room has no port {name}"))
+      }
+
+      action: Action = match found {
+        [a, b] if a == b => return refusal(typed, "both ends are {port_names[a]}")
+        [a, b] => :find(label, a, b)
+        else => :find_end(label, found[0])
+      }
+
+      Exchange { ..try exchange(edit cage, action), typed }
+    }
+  }
 }
 
 fn blanks(count: Size) -> List<Text> { List.filled(count, "") }
