@@ -1,6 +1,6 @@
 // The lines that a technician can type.
 import unicode
-import ./cabling { Ends, FoundEnds, Label, key_of, label_text, unknown_end }
+import ./cabling { Ends, FoundEnds, Label, Port, key_of, label_text, unknown_end }
 import ./inventory { Inventory }
 import ./room { BadEnds, Panel, Room }
 import ./sheet { BadLine, visible }
@@ -41,6 +41,15 @@ pub const help = """
   """
 
 pub fn parse(line: Str, room: Room, current: Panel? = none) -> Command {
+  // Each end is the port that one of the last two words means at the current panel.
+  claim if succeeds and result is :step(:add(_, ends)) {
+    every port: Port {
+      if ends.has(port) {
+        any word in unicode.words(visible(line)).last_items(2) { room.means(word, current, port) }
+      }
+    }
+  }
+
   parse_with(line, (one, other) => room.found_ends(one, other, current) catch e {
     fail e.as_typed_at(current)
   })
@@ -84,6 +93,11 @@ fn parse_jumper(words: [Str], find_ends: fn(Str, Str) -> FoundEnds fails BadEnds
 
 // The name may end in the colon that Tab adds.
 pub fn find_panel(typed: Str, room: Room) -> Panel {
+  claim if succeeds {
+    (every port in result.ports { room.lists_under(typed, port) })
+      or (every port in result.ports { room.lists_under(typed.trim_suffix(":"), port) })
+  }
+
   name = typed.trim_suffix(":")
   room.panel(typed)
     else room.panel(name)

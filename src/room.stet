@@ -62,8 +62,22 @@ pub fn Room.panel_completions(self, typed: Str) -> List<Text> {
 // `name` is spelled as in the panel's first row, and has no colon added.
 pub data Panel { name: Text, ports: Set<Port> }
 
+fn Panel.spelled_out(self, short: Str) -> Text { "{@name}{short}" }
+
+// A row of the panels has this port, and this panel's name, whatever its case and its dashes.
+pub spec fn Room.lists_under(self, name: Str, port: Port) -> Bool {
+  any listing in @ports.values() {
+    listing.port == port and key_of(listing.panel) == key_of(full_name(name, ""))
+  }
+}
+
 // Returns the panel that has this name, whatever its case and its dashes.
 pub fn Room.panel(self, name: Str) -> Panel? {
+  // It has no port that's listed under another panel.
+  claim if result is some(panel) {
+    every port in panel.ports { @lists_under(name, port) }
+  }
+
   key = key_of(full_name(name, ""))
   listings = @ports.values().filter(listing => key_of(listing.panel) == key)
   Panel {
@@ -72,13 +86,25 @@ pub fn Room.panel(self, name: Str) -> Panel? {
   }
 }
 
+// The word is this port's full name. Or else it's nobody's, and is the short name of this port, on
+// the current panel.
+pub spec fn Room.means(self, word: Str, current: Panel?, port: Port) -> Bool {
+  if @find(word) is some(named) { return port == named }
+  word.starts_with(":")
+    and current is some(panel)
+    and panel.ports.has(port)
+    and @find(panel.spelled_out(word)) == port
+}
+
 // Returns the port that a typed word names. That's its full name, or else a colon and the name of
 // one of the current panel's ports.
 pub fn Room.find_at(self, word: Str, current: Panel?) -> Port? {
+  claim every port: Port { (result == port) == @means(word, current, port) }
+
   if @find(word) is some(port) { return port }
   if not word.starts_with(":") { return none }
   panel = try current
-  port = try @find("{panel.name}{word}")
+  port = try @find(panel.spelled_out(word))
 
   // Names may have colons in them, so PP and :2:1 could spell a port of the panel PP:2.
   if panel.ports.has(port) { port } else { none }
@@ -105,7 +131,7 @@ pub type BadEnds = unknown_port(Text) | no_panel(short: Text) | same_port(Port)
 // Says what's wrong with ends that the technician typed, where an unknown name may be a short one.
 pub fn BadEnds.as_typed_at(self, current: Panel?) -> BadEnds {
   if self is :unknown_port(word) and word.starts_with(":") {
-    if current is some(panel) { :unknown_port("{panel.name}{word}") } else { :no_panel(word) }
+    if current is some(panel) { :unknown_port(panel.spelled_out(word)) } else { :no_panel(word) }
   } else {
     self
   }

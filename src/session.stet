@@ -24,6 +24,8 @@ pub type Session {
 }
 
 pub fn Session.new(take room: Room, take audit: Audit, take folder: WalkFolder) -> Session {
+  claim result.panel is none
+
   Session { room, audit, folder, keyboard: Keyboard.new() }
 }
 
@@ -52,6 +54,11 @@ fn Session.converse(edit self) -> Ending {
 
 // Returns none if the walk goes on.
 fn Session.answer(edit self, line: [u8]) -> Ending? {
+  // A refusal may leave no current panel, but only `at` makes one current.
+  claim @panel is none
+    or identical(@panel, old @panel)
+    or any commands.parse(_, _, _) returned command { command is :at(_) }
+
   @respond(line) catch e {
     reason = match e {
       Refusal(refusal) => refusal.reason
@@ -75,17 +82,35 @@ fn Session.respond(edit self, line: [u8]) -> Ending? {
 
   claim Session.take_step.calls.size <= 1
 
-  // Two ends are joined only if they were typed on this line, or ordered under their label.
+  // A jumper's ends are read from this line, at the panel that was current for it. Two ends are
+  // joined only if they were typed on this line, or ordered under their label.
   claim before Session.take_step(_, step) {
-    if step is :add(label, :both(ends)) {
-      any commands.parse(_, _, _) returned command {
-        command == :step(step)
-          or (command is :step(:add(some(typed), :one(port)))
-            and label == typed
-            and (old @audit).may_join(typed, port, ends))
+    if step is :add(label, found) {
+      any commands.parse(read_line, room, current) returned command {
+        line.utf8() == read_line
+          and identical(room, old @room)
+          and identical(current, old @panel)
+          and (command == :step(step)
+            or (command is :step(:add(some(typed), :one(port)))
+              and label == typed
+              and found is :both(ends)
+              and (old @audit).may_join(typed, port, ends)))
       }
     }
   }
+
+  // `at` makes the panel that it names the current one, and changes no jumper.
+  claim every commands.parse(_, _, _) returned command {
+    if command is :at(name) {
+      identical(@audit, old @audit)
+        and WalkFolder.save_step never called
+        and if succeeds { identical(@panel, some(commands.find_panel(name, @room))) }
+    }
+  }
+
+  // No other command changes the current panel.
+  claim identical(@panel, old @panel)
+    or any commands.parse(_, _, _) returned command { command is :at(_) }
 
   claim if succeeds and result == :done { Session.finish returned _ }
 
