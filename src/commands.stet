@@ -27,6 +27,7 @@ pub const names: List<Text> = [
 pub const help = """
   LABEL PANEL:PORT PANEL:PORT  record a jumper, with - for the label if it has none
   LABEL PANEL:PORT ?           record one end of a jumper that you haven't traced
+  at PANEL                     set the current panel, and then type its ports as :PORT
   remove N                     take back jumper number N
   reclassify N                 count a disputed jumper as moved, or undo that
   list                         show the jumpers and conflicts so far
@@ -35,6 +36,8 @@ pub const help = """
   done                         end the walk, and save the findings
   quit                         pause the walk, to go on with it later
   Tab completes a port's name.
+  Either end may be short, as in XC-1 :1 :2. Full names still work, and don't change the panel.
+  There's no current panel when a run begins, or after at is given a name that the room lacks.
   One end is an untraced jumper, unless a jumper already has its label and port. It becomes
   whole when its ordered far end is typed with the same label, or when you type both ends.
   Until then it can only get a record that no whole jumper has, which then isn't missing.

@@ -447,6 +447,7 @@ test "help names each command, and a missing argument is refused" with scenarios
     lines = answers(["help"], exit_code: 3).lines().map(line => copy line)
     name = each(
       "LABEL PANEL:PORT ?",
+      "at PANEL",
       "remove N",
       "reclassify N",
       "list",
