@@ -93,7 +93,7 @@ pub spec fn Room.means(self, word: Str, current: Panel?, port: Port) -> Bool {
   word.starts_with(":")
     and current is some(panel)
     and panel.ports.has(port)
-    and @find(panel.spelled_out(word)) == port
+    and @find("{panel.name}{word}") == port
 }
 
 // Returns the port that a typed word names. That's its full name, or else a colon and the name of
