@@ -44,10 +44,10 @@ None.
   colon. If one panel's name is another's with a colon after it, that name means the longer one.
   After either command, Tab stops at the panel's colon.
 - `at Rack 4`, with a space for the `_`, is refused as `check Rack 4` is, and leaves no current
-  panel. So does any refused line of two or more words that begins with `at`, unless its next-to-last
-  word has a colon, as a jumper's does. Other refusals, and `at` alone, keep the current panel.
-- An end that begins with a colon is short unless it's a port's full name. So if the room has `:Z:1`,
-  the current panel's port `Z:1` has to be typed in full.
+  panel. So does any refused line of two or more words that begins with `at`, unless its
+  next-to-last word has a colon, as a jumper's does. Other refusals, and `at` alone, keep the panel.
+- An end that begins with a colon is short unless it's a port's full name. So if the room has
+  `:Z:1`, the current panel's port `Z:1` has to be typed in full.
 - A short port can't reach a panel with a longer name. At `PP`, `:2:1` is refused with `the room has
   no port PP:2:1`, even if the panel `PP:2` has a port `1`.
 - steps.txt has every port in full, and no `at`. Short ports aren't read from it.
