@@ -1662,3 +1662,81 @@ test "a panel's name can't control the terminal from the prompt" with scenarios 
     expect not process.terminal_output().contains("P\u{1b}[2J")
   })
 }
+
+test "an at with no space after it doesn't leave the next end on the previous panel"
+    with scenarios {
+  with_tool(() => {
+    write_cage()
+    typed = """
+      at PP-A
+      XC-1 :1 ?
+      atPP-B
+      XC-1 :1 ?
+      at PP-B
+      XC-1 :1 ?
+      done
+      """
+    expect answers(typed.lines(), exit_code: 1, orders: 4) == """
+      At PP-A.
+      #1 untraced: XC-1 PP-A:1 ? (order WO-101 has the ends PP-A:1 PP-B:1)
+      Refused: type LABEL PANEL:PORT PANEL:PORT, or help.
+      Refused: type at PANEL before :1.
+      At PP-B.
+      #1 matched: XC-1 PP-A:1 PP-B:1 (order WO-101)
+      missing: XC-2 PP-A:2 PP-B:2 (order WO-102)
+      missing: XC-3 PP-A:3 PP-B:3 (order WO-103)
+      missing: XC-4 PP-A:4 PP-B:4 (order WO-104)
+      1 matched, 0 mislabeled, 0 moved, 0 unordered; 3 missing; 0 ports in conflict.
+      The findings are saved in walk/findings.csv.
+      """
+  })
+}
+
+test "a refused line that begins with at or ends in a panel leaves no current panel"
+    with scenarios {
+  with_tool(() => {
+    write_cage()
+    typed = """
+      at PP-A
+      AT
+      XC-2 :2 ?
+      at PP-A
+      at PP-B: 1
+      XC-2 :2 ?
+      at PP-A
+      XC-1 :1 ?at PP-B
+      XC-2 :2 ?
+      at PP-A
+      ta pp\u{2013}b:
+      XC-2 :2 ?
+      at PP-A
+      XC-2 :2
+      ATL-1 :9 ?
+      check PP-C
+      remove 9
+      XC-2 :2 ?
+      quit
+      """
+    expect answers(typed.lines(), exit_code: 3, orders: 4) == """
+      At PP-A.
+      Refused: type LABEL PANEL:PORT PANEL:PORT, or help.
+      Refused: type at PANEL before :2.
+      At PP-A.
+      Refused: the room has no port PP-B:.
+      Refused: type at PANEL before :2.
+      At PP-A.
+      Refused: the room has no port ?at.
+      Refused: type at PANEL before :2.
+      At PP-A.
+      Refused: type LABEL PANEL:PORT PANEL:PORT, or help.
+      Refused: type at PANEL before :2.
+      At PP-A.
+      Refused: type LABEL PANEL:PORT PANEL:PORT, or help.
+      Refused: the room has no port PP-A:9.
+      Refused: the room has no panel PP-C.
+      Refused: there's no jumper #9.
+      #1 untraced: XC-2 PP-A:2 ? (order WO-102 has the ends PP-A:2 PP-B:2)
+      The walk is paused. Run the same command to go on, and type done to end it.
+      """
+  })
+}
