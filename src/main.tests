@@ -1740,3 +1740,47 @@ test "a refused line that begins with at or ends in a panel leaves no current pa
       """
   })
 }
+
+// Each piece that a line may have, and how it's compared.
+const line_pieces: List<(Text, Text)> = [
+  (" ", " "),
+  ("\t\u{a0}", " "),
+  ("\u{200b}", ""),
+  ("at", "at"),
+  ("AT ", "at "),
+  (":", ":"),
+  ("b", "b"),
+  ("P\u{2013}1", "p-1"),
+  ("rack", "rack"),
+  ("_", "_"),
+  ("4", "4"),
+  ("C", "c"),
+  ("X :9 ?", "x :9 ?"),
+]
+
+type LinePieces = List<u8> where it.size <= 6
+
+test "a refused line drops the panel just if it begins with the word at or ends in a panel" (
+  picks: LinePieces,
+) with scenarios {
+  with_tool(() => {
+    write_file("panels.csv", panels_csv + "P-1,3\nRack 4,3\nC:,3\n")
+    pieces = picks.map(at => line_pieces[Int(at) % line_pieces.size])
+    line = pieces.map(piece => piece.0).join("")
+    printed = answers(["at A", line, "Z :3 ?"], exit_code: 3).lines().map(each => copy each)
+    if not printed[1].starts_with("Refused: ") { return }
+
+    plain = pieces.map(piece => piece.1).join("")
+    words = plain.words().list()
+    text = words.join("_")
+    ends_in_panel = ["a", "b", "p-1", "rack_4", "c:"].any(
+      name => text.ends_with(name) or text.ends_with("{name}:")
+    )
+    expect printed[2]
+      == if words[0] == "at" or ends_in_panel {
+        "Refused: type at PANEL before :3."
+      } else {
+        "#1 untraced: Z A:3 ?"
+      }
+  })
+}

@@ -23,8 +23,15 @@ pub type PanelName = a | b | c
 pub type ShortNumber = Int where 1 <= it <= 3
 pub type TypedEnd = full(PortNumber) | short(ShortNumber) | lacking
 
+// A line that names a panel in the wrong way.
+pub type Slip = at_alone | at_with_no_space(PanelName) | at_after_paste(PanelName)
+
 // A line of a walk in which panels may be named once.
-pub type Line = action(Action) | at(PanelName) | jumper(LabelNumber?, TypedEnd, TypedEnd?)
+pub type Line =
+  | action(Action)
+  | at(PanelName)
+  | jumper(LabelNumber?, TypedEnd, TypedEnd?)
+  | slip(Slip)
 
 // `other` is none if the cable is untraced.
 pub data Cable { label: Int?, one: Int, other: Int? }

@@ -1,6 +1,6 @@
 // Words the model's results as the program should print and save them.
 import ./model {
-  Act, Action, Cable, Conflict, Line, Model, PortNumber, TypedEnd, Verdict, port_names,
+  Act, Action, Cable, Conflict, Line, Model, PortNumber, Slip, TypedEnd, Verdict, port_names,
 }
 
 fn ports(cable: Cable) -> List<Text> {
@@ -139,10 +139,31 @@ fn written(end: TypedEnd) -> Text {
   }
 }
 
+// Each slip is refused. It leaves no current panel if it begins with the word at, or ends in a
+// panel that the room has.
+fn slip_exchange(edit panel: Text?, slip: Slip) -> Exchange {
+  usage = "type LABEL PANEL:PORT PANEL:PORT, or help"
+  match slip {
+    :at_alone => {
+      panel = none
+      refusal("at", usage)
+    }
+    :at_with_no_space(named) => {
+      if named is not :c { panel = none }
+      refusal("at{named.name}", usage)
+    }
+    :at_after_paste(named) => {
+      if named is not :c { panel = none }
+      refusal("l0 A:1 ?at {named.name}:", "the room has no port ?at")
+    }
+  }
+}
+
 // `panel` is the current one. A line with short ports is answered as if they'd been typed in full.
 pub fn exchange_at(edit cage: Model, edit panel: Text?, line: Line) -> Exchange? {
   match line {
     :action(action) => exchange(edit cage, action)
+    :slip(slip) => slip_exchange(edit panel, slip)
     :at(:c) => {
       panel = none
       refusal("at c", "the room has no panel c")
