@@ -22,6 +22,8 @@ None.
 12. A port that's typed short is recorded on the panel that was current for that line, and never on
     another.
 13. `at` never changes a jumper that's already recorded.
+14. After a refused line that begins with the word `at` or ends in a panel's name, no short port is
+    recorded until an `at` succeeds.
 
 ## Other rules
 - A jumper that has one record's ends and another's label is mislabeled and disputed, and the
@@ -43,9 +45,8 @@ None.
 - `check` and `at` show a panel as its first row spells it, and an unknown one as typed, less Tab's
   colon. If one panel's name is another's with a colon after it, that name means the longer one.
   After either command, Tab stops at the panel's colon.
-- `at Rack 4`, with a space for the `_`, is refused as `check Rack 4` is, and leaves no current
-  panel. So does any refused line of two or more words that begins with `at`, unless its
-  next-to-last word has a colon, as a jumper's does. Other refusals, and `at` alone, keep the panel.
+- `at Rack 4`, with a space for the `_`, is refused as `check Rack 4` is. A refused line still
+  counts as ending in that panel's name, so `atRack 4` leaves no current panel.
 - An end that begins with a colon is short unless it's a port's full name. So if the room has
   `:Z:1`, the current panel's port `Z:1` has to be typed in full.
 - A short port can't reach a panel with a longer name. At `PP`, `:2:1` is refused with `the room has

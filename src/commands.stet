@@ -107,12 +107,10 @@ pub fn find_panel(typed: Str, room: Room) -> Panel {
     else fail Refusal { reason: "the room has no panel {name}" }
 }
 
-// Whether the line tries to name a panel, even with a space in the name. A jumper's label may begin
-// with "at" too, but a jumper's next-to-last word is a port, which has a colon.
-pub fn is_meant_as_at(line: Str) -> Bool {
+// Whether a line that was refused may have been a try at naming a panel.
+pub fn may_be_meant_as_at(line: Str, room: Room) -> Bool {
   shown = visible(line)
-  words = unicode.words(shown)
-  words.size >= 2 and words[0].lower_ascii() == "at" and not words[words.size - 2].has(':')
+  unicode.words(shown).first()?.lower_ascii() == "at" or room.has_panel_at_end_of(shown)
 }
 
 // The label has a port after its first word, full or short, and isn't a record's. So it may be a

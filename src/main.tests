@@ -1601,21 +1601,32 @@ fn short_port_after(line: [u8]) -> Text {
 test "a mistyped at leaves no current panel, even with a space in the name" with scenarios {
   with_tool(() => {
     write_file("panels.csv", panels_csv + "Rack 4,3\n")
-    line = each("at C", "at :1", "at Rack 4", "AT Rack 4:", "a\u{200b}t Rack 4 B")
+    line = each(
+      "at C",
+      "at :1",
+      "at Rack 4",
+      "AT Rack 4:",
+      "a\u{200b}t Rack 4 B",
+      "atRack 4",
+      "atrack_4: ",
+      "at",
+      "at :9 ?",
+      "AT 7 B:9 :1",
+    )
     expect short_port_after(line) == "Refused: type at PANEL before :3."
   })
 }
 
 test "an at that isn't UTF-8 leaves no current panel" with scenarios {
   with_tool(() => {
-    expect short_port_after(concat(["at R", [u8(0xe4)], "ck"]))
-      == "Refused: type at PANEL before :3."
+    line = each(concat(["at R", [u8(0xe4)], "ck"]), concat(["at", [u8(0xa0)], "B"]))
+    expect short_port_after(line) == "Refused: type at PANEL before :3."
   })
 }
 
 test "other refusals keep the current panel" with scenarios {
   with_tool(() => {
-    line = each("check C", "X1 :9 ?", "X1 1 ?", "remove 1", "at", "at :9 ?", "AT 7 B:9 :1")
+    line = each("check C", "X1 :9 ?", "X1 1 ?", "remove 1", "atC", "ATL :9 ?", "X1 7 B:9 :1")
     expect short_port_after(line) == "#1 untraced: Z A:3 ?"
   })
 }

@@ -6,20 +6,23 @@ import ./sheet { BadLine }
 // `panel` is the start of the port's full name, up to and including the colon.
 data Listing { panel: Text, port: Port }
 
-// Ports are found by the `key_of` of their full names.
-pub type Room { ports: Map<Text, Listing> }
+// Ports are found by the `key_of` of their full names. `panel_keys` has the `key_of` of each
+// listing's `panel`.
+pub type Room { ports: Map<Text, Listing>, panel_keys: Set<Text> }
 
 // Reads a CSV file that has a row for each port.
 pub fn Room.read(text: Str) -> Room {
-  var ports = Map<Text, Listing>()
+  var ports = Map<Text, Listing>(), panel_keys = Set<Text>()
   sheet.each_row(text, ["panel", "port"], (line, cells) => {
     name = full_name(cells[0], cells[1])
     key = key_of(name)
     if ports.has(key) { fail BadLine { line, problem: "{name} is listed twice" } }
-    ports[key] = Listing { panel: full_name(cells[0], ""), port: name }
+    panel = full_name(cells[0], "")
+    _ = panel_keys.add(key_of(panel))
+    ports[key] = Listing { panel, port: name }
   })
 
-  Room { ports }
+  Room { ports, panel_keys }
 }
 
 // A full name is typed as one word, so an underscore stands for any space in it.
@@ -84,6 +87,13 @@ pub fn Room.panel(self, name: Str) -> Panel? {
     name: (try listings.first()).panel.trim_suffix(":"),
     ports: Set.of(listings.map(listing => listing.port)),
   }
+}
+
+// Whether the text ends in a panel's name, with or without a colon. The name needn't begin a word.
+pub fn Room.has_panel_at_end_of(self, text: Str) -> Bool {
+  key = key_of(one_word(text))
+  with_colon = "{key}:"
+  @panel_keys.any(panel => key.ends_with(panel) or with_colon.ends_with(panel))
 }
 
 // The word is this port's full name. Or else it's nobody's, and is the short name of this port, on

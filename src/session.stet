@@ -66,8 +66,8 @@ fn Session.answer(edit self, line: [u8]) -> Ending? {
       else => fail e
     }
 
-    // The technician has moved on, so the next lines mustn't land on the previous panel.
-    if commands.is_meant_as_at(line.utf8_lossy()) { @panel = none }
+    // The technician may have moved on, so the next lines mustn't land on the previous panel.
+    if commands.may_be_meant_as_at(line.utf8_lossy(), @room) { @panel = none }
     @refused += 1
     say(["Refused: {reason}."])
     none
