@@ -1795,3 +1795,41 @@ test "a refused line drops the panel just if it begins with the word at or ends 
       }
   })
 }
+
+test "a paste straight after at is refused, and leaves no current panel" with scenarios {
+  with_tool(() => {
+    write_cage()
+    typed = """
+      at PP-A
+      at PP-BXC-1 :1 ?
+      XC-2 :2 ?
+      at PP-BXC-1 :1 ?
+      AT PP-B XC-1 PP-A:1 PP-B:1
+      at PP-A
+      at PP-B :1 ?
+      at PP-A
+      at PP-B:2 X :1 ?
+      at PP-B
+      AT_7 :5 ?
+      at :6 ?
+      ATL 42 :1 ?
+      quit
+      """
+    expect answers(typed.lines(), exit_code: 3, orders: 4) == """
+      At PP-A.
+      Refused: the label begins with at; type at PANEL on a line of its own, or join the label's words with _.
+      Refused: type at PANEL before :2.
+      Refused: type at PANEL before :1.
+      Refused: the label begins with at; type at PANEL on a line of its own, or join the label's words with _.
+      At PP-A.
+      Refused: the label begins with at; type at PANEL on a line of its own, or join the label's words with _.
+      At PP-A.
+      Refused: the label has the port PP-B:2 in it; type one jumper on a line, or join the label's words with _.
+      At PP-B.
+      #1 untraced: AT_7 PP-B:5 ?
+      #2 untraced: at PP-B:6 ?
+      #3 untraced: ATL 42 PP-B:1 ? (order WO-101 has the ends PP-A:1 PP-B:1)
+      The walk is paused. Run the same command to go on, and type done to end it.
+      """
+  })
+}
