@@ -715,11 +715,14 @@ const label_words: List<(Text, Text?)> = [
   ("C:1", none),
   ("to_A:1", none),
   ("B:1X2", none),
+  ("at", none),
+  ("A\u{200b}T", none),
+  ("at_7", none),
 ]
 
 type LabelWords = List<u8> where 1 <= it.size <= 5
 
-test "a label is refused just if it has a port after its first word and isn't a record's" (
+test "a label is refused just if it may hide a jumper or an at, and isn't a record's" (
   picks: LabelWords,
   is_ordered: Bool,
 ) with scenarios {
@@ -730,13 +733,19 @@ test "a label is refused just if it has a port after its first word and isn't a 
     // Unless the label is ordered, a record's label only begins with it.
     ordered = if is_ordered and label != "-" { label } else { "{label} 2" }
     write_file("inventory.csv", inventory_csv + "WO-3,{ordered.upper_ascii()},A,3,B,3\n")
-    printed = answers(["{label} A:4 B:1"], exit_code: 3, orders: 3)
-    if not is_ordered and words[1..].filter_map(word => word.1).first() is some(port) {
-      expect printed.starts_with("Refused: the label has the port {port} in it; ")
-      expect read_file("walk/steps.txt") is none
+    printed = answers(["{label} A:4 {each("B:1", "?")}"], exit_code: 3, orders: 3)
+    answer: Text = if is_ordered or words.size == 1 {
+      "#1 "
+    } else if words[1..].filter_map(word => word.1).first() is some(port) {
+      "Refused: the label has the port {port} in it; "
+    } else if words[0].0 is "at" | "A\u{200b}T" {
+      "Refused: the label begins with at; "
     } else {
-      expect printed.starts_with("#1 ")
+      "#1 "
     }
+
+    expect printed.starts_with(answer)
+    expect (read_file("walk/steps.txt") is none) == answer.starts_with("Refused")
   })
 }
 

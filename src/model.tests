@@ -24,7 +24,11 @@ pub type ShortNumber = Int where 1 <= it <= 3
 pub type TypedEnd = full(PortNumber) | short(ShortNumber) | lacking
 
 // A line that names a panel in the wrong way.
-pub type Slip = at_alone | at_with_no_space(PanelName) | at_after_paste(PanelName)
+pub type Slip =
+  | at_alone
+  | at_with_no_space(PanelName)
+  | at_after_paste(PanelName)
+  | paste_after_at(PanelName, TypedEnd, TypedEnd?)
 
 // A line of a walk in which panels may be named once.
 pub type Line =

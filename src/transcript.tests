@@ -139,6 +139,29 @@ fn written(end: TypedEnd) -> Text {
   }
 }
 
+fn written_ends(one: TypedEnd, other: TypedEnd?) -> Text {
+  "{written(one)} {other.map(written) else "?"}"
+}
+
+data Mistake { reason: Text }
+
+// Returns the ports that the ends name, while `panel` is the current one.
+fn ports_at(panel: Text?, one: TypedEnd, other: TypedEnd?) -> List<PortNumber> {
+  ends: List<TypedEnd> = if other is some(second) { [one, second] } else { [one] }
+  var found = List<PortNumber>()
+  for end in ends {
+    var name = written(end)
+    if end is not :full(_) {
+      name = (panel else fail Mistake { reason: "type at PANEL before {name}" }) + name
+    }
+
+    found.push(port_names.find(name) else fail Mistake { reason: "the room has no port {name}" })
+  }
+
+  if found is [a, b] and a == b { fail Mistake { reason: "both ends are {port_names[a]}" } }
+  found
+}
+
 // Each slip is refused. It leaves no current panel if it begins with the word at, or ends in a
 // panel that the room has.
 fn slip_exchange(edit panel: Text?, slip: Slip) -> Exchange {
@@ -155,6 +178,12 @@ fn slip_exchange(edit panel: Text?, slip: Slip) -> Exchange {
     :at_after_paste(named) => {
       if named is not :c { panel = none }
       refusal("l0 A:1 ?at {named.name}:", "the room has no port ?at")
+    }
+    :paste_after_at(named, one, other) => {
+      typed = "at {named.name}l0 {written_ends(one, other)}"
+      _ = ports_at(panel.take(), one, other) catch e { return refusal(typed, e.reason) }
+      advice = "type at PANEL on a line of its own, or join the label's words with _"
+      refusal(typed, "the label begins with at; {advice}")
     }
   }
 }
@@ -173,21 +202,9 @@ pub fn exchange_at(edit cage: Model, edit panel: Text?, line: Line) -> Exchange?
       Exchange { typed: "at {known.name}", answer: ["At {known.name.upper_ascii()}."] }
     }
     :jumper(label, one, other) => {
-      ends: List<TypedEnd> = if other is some(second) { [one, second] } else { [one] }
-      label_word = label.map(number => "l{number}") else "-"
-      typed = "{label_word} {written(one)} {other.map(written) else "?"}"
-      var found = List<PortNumber>()
-      for end in ends {
-        var name = written(end)
-        if end is not :full(_) {
-          name = (panel else return refusal(typed, "type at PANEL before {name}")) + name
-        }
-
-        found.push(port_names.find(name) else return refusal(typed, "the room has no port {name}"))
-      }
-
+      typed = "{label.map(number => "l{number}") else "-"} {written_ends(one, other)}"
+      found = ports_at(panel, one, other) catch e { return refusal(typed, e.reason) }
       action: Action = match found {
-        [a, b] if a == b => return refusal(typed, "both ends are {port_names[a]}")
         [a, b] => :find(label, a, b)
         else => :find_end(label, found[0])
       }
