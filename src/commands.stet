@@ -126,16 +126,30 @@ pub spec fn may_hide_jumper(
   }
 }
 
+// The label has several words, of which the first is `at`, and isn't a record's. So it may be an
+// `at` that ran into the next jumper's label.
+pub spec fn may_hide_at(label: Label, inventory: Inventory) -> Bool {
+  inventory.with_label(label) is none
+    and unicode.words(label.text) is [first, _, ..]
+    and first.lower_ascii() == "at"
+}
+
 // This is for new lines alone, so that saved steps open whatever the files now say of their labels.
 pub fn check_label(label: Label, room: Room, current: Panel?, inventory: Inventory) {
-  claim fails == may_hide_jumper(label, room, current, inventory)
+  claim fails == (may_hide_jumper(label, room, current, inventory) or may_hide_at(label, inventory))
 
-  if inventory.with_label(label) is not none { return }
-  for at, word in unicode.words(label.text) {
+  words = unicode.words(label.text)
+  if words.size < 2 or inventory.with_label(label) is not none { return }
+  for at, word in words {
     if at > 0 and room.find_at(word, current) is some(port) {
       advice = "type one jumper on a line, or join the label's words with _"
       fail Refusal { reason: "the label has the port {port} in it; {advice}" }
     }
+  }
+
+  if words[0].lower_ascii() == "at" {
+    advice = "type at PANEL on a line of its own, or join the label's words with _"
+    fail Refusal { reason: "the label begins with at; {advice}" }
   }
 }
 

@@ -180,6 +180,7 @@ fn Session.reclassify(edit self, number: Int) {
 fn Session.take_end(edit self, label: Label, port: Port) {
   claim if succeeds {
     not commands.may_hide_jumper(label, old @room, old @panel, old @audit.inventory)
+      and not commands.may_hide_at(label, old @audit.inventory)
   }
 
   // The end is in the walk once it's answered for, and takes a step just if it's new.
@@ -213,10 +214,11 @@ fn Session.take_step(edit self, step: Step) {
     adds_line(old @folder.steps, @folder.steps, commands.line_for(step))
   }
 
-  // No jumper is saved, or answered for, with another in its label.
+  // No jumper is saved, or answered for, with another or an `at` in its label.
   claim before WalkFolder.save_step(_, _) {
     if step is :add(some(label), _) {
       not commands.may_hide_jumper(label, old @room, old @panel, old @audit.inventory)
+        and not commands.may_hide_at(label, old @audit.inventory)
     }
   }
 
