@@ -1842,3 +1842,58 @@ test "a paste straight after at is refused, and leaves no current panel" with sc
       """
   })
 }
+
+test "a space before a port's colon doesn't move the end to the current panel" with scenarios {
+  with_tool(() => {
+    write_cage()
+    typed = """
+      at PP-A
+      XC-4 PP-B :4 ?
+      XC-3 pp-a: :3 PP-B:3
+      XC-4 PP-B :9 ?
+      XC-4 PP-B:4 ?
+      XC-4 :4 ?
+      TO PP-B PP-B:5 :5
+      PP-B :6 PP-B:6
+      PP-B 3 :3 PP-B:3
+      done
+      """
+    expect answers(typed.lines(), exit_code: 1, orders: 4) == """
+      At PP-A.
+      Refused: the label ends in the panel PP-B; type :4 in full.
+      Refused: the label ends in the panel PP-A; type :3 in full.
+      Refused: the room has no port PP-A:9.
+      #1 untraced: XC-4 PP-B:4 ? (order WO-104 has the ends PP-A:4 PP-B:4)
+      #1 matched: XC-4 PP-A:4 PP-B:4 (order WO-104)
+      #2 unordered: TO PP-B PP-A:5 PP-B:5
+      #3 unordered: PP-B PP-A:6 PP-B:6
+      #4 mislabeled: PP-B 3 PP-A:3 PP-B:3 (order WO-103 has the label XC-3)
+      missing: XC-1 PP-A:1 PP-B:1 (order WO-101)
+      missing: XC-2 PP-A:2 PP-B:2 (order WO-102)
+      1 matched, 1 mislabeled, 0 moved, 2 unordered; 2 missing; 0 ports in conflict.
+      The findings are saved in walk/findings.csv.
+      """
+  })
+}
+
+test "a record's label may begin with at or end in a panel, and so may a saved one" with scenarios {
+  with_tool(() => {
+    write_cage(["AT DOCK", "TO PP-B", "XC-3", "XC-4"])
+    write_file("walk/steps.txt", "at PP-BXC-3 PP-A:3 PP-B:3\n")
+    typed = """
+      at PP-A
+      at dock :1 PP-B:1
+      TO PP-B :2 PP-B:2
+      done
+      """
+    expect answers(typed.lines(), orders: 4) == """
+      Going on with this walk: 0 matched, 1 mislabeled, 0 moved, 0 unordered; 3 missing; 0 ports in conflict.
+      At PP-A.
+      #2 matched: at dock PP-A:1 PP-B:1 (order WO-101)
+      #3 matched: TO PP-B PP-A:2 PP-B:2 (order WO-102)
+      missing: XC-4 PP-A:4 PP-B:4 (order WO-104)
+      2 matched, 1 mislabeled, 0 moved, 0 unordered; 1 missing; 0 ports in conflict.
+      The findings are saved in walk/findings.csv.
+      """
+  })
+}
