@@ -705,46 +705,59 @@ test "two jumpers that run together on one line are refused" with scenarios {
   })
 }
 
-// Each word that a label may have, and the sample room's port that it names.
-const label_words: List<(Text, Text?)> = [
-  ("A:1", "A:1"),
-  ("b:2", "B:2"),
-  ("B:\u{200b}4", "B:4"),
-  ("-", none),
-  ("to", none),
-  ("C:1", none),
-  ("to_A:1", none),
-  ("B:1X2", none),
-  ("at", none),
-  ("A\u{200b}T", none),
-  ("at_7", none),
+// A word that a label may have, and the port or the panel that it names.
+data LabelWord { text: Text, port: Text? = none, panel: Text? = none, is_at: Bool = false }
+
+const label_words: List<LabelWord> = [
+  LabelWord { text: "A:1", port: "A:1" },
+  LabelWord { text: "b:2", port: "B:2" },
+  LabelWord { text: "B:\u{200b}4", port: "B:4" },
+  LabelWord { text: "-" },
+  LabelWord { text: "to" },
+  LabelWord { text: "C:1" },
+  LabelWord { text: "to_A:1" },
+  LabelWord { text: "B:1X2" },
+  LabelWord { text: "at", is_at: true },
+  LabelWord { text: "A\u{200b}T", is_at: true },
+  LabelWord { text: "at_7" },
+  LabelWord { text: "a", panel: "A" },
+  LabelWord { text: "B:", panel: "B" },
+  LabelWord { text: "rack_4\u{2013}b", panel: "Rack_4-B" },
+  LabelWord { text: "to_B" },
+  LabelWord { text: "B::" },
 ]
 
 type LabelWords = List<u8> where 1 <= it.size <= 5
 
-test "a label is refused just if it may hide a jumper or an at, and isn't a record's" (
+test "a label is refused just if it may hide a jumper, an at or a panel, and isn't a record's" (
   picks: LabelWords,
   is_ordered: Bool,
+  is_whole: Bool,
 ) with scenarios {
   with_tool(() => {
+    write_file("panels.csv", panels_csv + "Rack 4-B,1\nRACK 4-B,2\n:Z,1\nA,Gi4\n")
     words = picks.map(at => label_words[Int(at) % label_words.size])
-    label = words.map(word => word.0).join(each(" ", "\t\u{a0}"))
+    label = words.map(word => word.text).join(each(" ", "\t\u{a0}"))
+    next = each("A:4", ":gi4", ":Z:1")  // Only the second is short.
 
     // Unless the label is ordered, a record's label only begins with it.
     ordered = if is_ordered and label != "-" { label } else { "{label} 2" }
     write_file("inventory.csv", inventory_csv + "WO-3,{ordered.upper_ascii()},A,3,B,3\n")
-    printed = answers(["{label} A:4 {each("B:1", "?")}"], exit_code: 3, orders: 3)
+    typed = "{label} {next} {if is_whole { ":1" } else { "?" }}"
+    printed = answers(["at A", typed], exit_code: 3, orders: 3)
     answer: Text = if is_ordered or words.size == 1 {
       "#1 "
-    } else if words[1..].filter_map(word => word.1).first() is some(port) {
+    } else if words[1..].filter_map(word => word.port).first() is some(port) {
       "Refused: the label has the port {port} in it; "
-    } else if words[0].0 is "at" | "A\u{200b}T" {
+    } else if words[0].is_at {
       "Refused: the label begins with at; "
+    } else if next == ":gi4" and words[words.size - 1].panel is some(panel) {
+      "Refused: the label ends in the panel {panel}; type :gi4 in full.\n"
     } else {
       "#1 "
     }
 
-    expect printed.starts_with(answer)
+    expect printed.starts_with("At A.\n{answer}")
     expect (read_file("walk/steps.txt") is none) == answer.starts_with("Refused")
   })
 }

@@ -29,6 +29,7 @@ pub type Slip =
   | at_with_no_space(PanelName)
   | at_after_paste(PanelName)
   | paste_after_at(PanelName, TypedEnd, TypedEnd?)
+  | space_in_port(PortNumber, TypedEnd?)
 
 // A line of a walk in which panels may be named once.
 pub type Line =

@@ -185,6 +185,13 @@ fn slip_exchange(edit panel: Text?, slip: Slip) -> Exchange {
       advice = "type at PANEL on a line of its own, or join the label's words with _"
       refusal(typed, "the label begins with at; {advice}")
     }
+    :space_in_port(port, other) => {
+      meant = port_names[port][..1]
+      short = TypedEnd.short(port % 3 + 1)
+      typed = "l0 {meant.lower_ascii()} {written_ends(short, other)}"
+      _ = ports_at(panel, short, other) catch e { return refusal(typed, e.reason) }
+      refusal(typed, "the label ends in the panel {meant}; type {written(short)} in full")
+    }
   }
 }
 
