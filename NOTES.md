@@ -72,8 +72,9 @@ None.
   means no label, and is shown as `-`.
 - A jumper or a record is refused if it names a port that the room doesn't have, or the same port
   at both ends. To record an unlisted port, pause the walk and add it to the panels.
-- A line with several faults is refused for its ends first, then for a port in its label, and then
-  for a label that begins with `at`.
+- A line with several faults is refused for its ends first, then for a port in its label, then for a
+  label that begins with `at`, and last for one that ends in a panel. That refusal shows the panel
+  as `check` does, and the short port as it was typed.
 - The inventory is refused if a cell is blank, or two records have the same label or the same two
   ends. Records may share an order, or one port. In both files, other columns are ignored, even if
   two of them have the same name.

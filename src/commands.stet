@@ -134,9 +134,24 @@ pub spec fn may_hide_at(label: Label, inventory: Inventory) -> Bool {
     and first.lower_ascii() == "at"
 }
 
-// This is for new lines alone, so that saved steps open whatever the files now say of their labels.
-pub fn check_label(label: Label, room: Room, current: Panel?, inventory: Inventory) {
-  claim fails == (may_hide_jumper(label, room, current, inventory) or may_hide_at(label, inventory))
+// The label has several words, of which the last is a panel's name, and isn't a record's. The next
+// word of its line is a short port. So the two may be one port, with a space before its colon.
+pub spec fn may_hide_panel(label: Label, line: Str, room: Room, inventory: Inventory) -> Bool {
+  inventory.with_label(label) is none
+    and unicode.words(label.text) is [_, .., last]
+    and (room.has_panel(last) or room.has_panel(last.trim_suffix(":")))
+    and unicode.words(visible(line)) is [.., next, _]
+    and next.starts_with(":")
+    and room.find(next) is none
+}
+
+// `line` is the one that the label was read from. This is for new lines alone, so that saved steps
+// open whatever the files now say of their labels.
+pub fn check_label(label: Label, line: Str, room: Room, current: Panel?, inventory: Inventory) {
+  claim fails
+    == (may_hide_jumper(label, room, current, inventory)
+      or may_hide_at(label, inventory)
+      or may_hide_panel(label, line, room, inventory))
 
   words = unicode.words(label.text)
   if words.size < 2 or inventory.with_label(label) is not none { return }
@@ -151,6 +166,20 @@ pub fn check_label(label: Label, room: Room, current: Panel?, inventory: Invento
     advice = "type at PANEL on a line of its own, or join the label's words with _"
     fail Refusal { reason: "the label begins with at; {advice}" }
   }
+
+  last = words[words.size - 1]
+  if (room.has_panel(last) or room.has_panel(last.trim_suffix(":")))
+      and short_first_end(line, room) is some(short) {
+    panel = find_panel(last, room)
+    fail Refusal { reason: "the label ends in the panel {panel.name}; type {short} in full" }
+  }
+}
+
+// Returns the first end on a jumper's line, as it was typed, if it's a short port.
+fn short_first_end(line: Str, room: Room) -> Text? {
+  shown = visible(line)
+  [.., first, _] = unicode.words(shown) else return none
+  if first.starts_with(":") and room.find(first) is none { first } else { none }
 }
 
 // Returns a line that `parse` reads as this step.

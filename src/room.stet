@@ -89,6 +89,9 @@ pub fn Room.panel(self, name: Str) -> Panel? {
   }
 }
 
+// Whether `panel` would find this name, which it takes much longer to say.
+pub fn Room.has_panel(self, name: Str) -> Bool { @panel_keys.has(key_of(full_name(name, ""))) }
+
 // Whether the text ends in a panel's name, with or without a colon. The name needn't begin a word.
 pub fn Room.has_panel_at_end_of(self, text: Str) -> Bool {
   key = key_of(one_word(text))

@@ -118,3 +118,16 @@ test "other marks aren't taken for a hyphen" {
   room = Room.read("panel,port\nP-A,1\n")
   expect room.find("P{each("_", "--", "\u{200f}", "\u{2016}", "\u{2211}", "\u{2213}")}A:1") is none
 }
+
+test "in any room, a name is a panel's just if that panel can be found" (
+  ports: List<(Name, Name)>,
+  other: Name,
+) {
+  room = room_with(ports)
+  for name in ports.map(port => spelled(port.0)) + [spelled(other)] {
+    expect room.has_panel(name) == (room.panel(name) is not none)
+    if room.has_panel(name) {
+      expect room.has_panel_at_end_of("at{name}") and room.has_panel_at_end_of("at{name}:")
+    }
+  }
+}

@@ -99,6 +99,14 @@ fn Session.respond(edit self, line: [u8]) -> Ending? {
     }
   }
 
+  // No end is put on the current panel, or answered for, if the word before it names a panel.
+  claim every commands.parse(read_line, _, _) returned command {
+    if command is :step(:add(some(label), _))
+        and commands.may_hide_panel(label, read_line, old @room, old @audit.inventory) {
+      fails and Session.take_step never called and say never called
+    }
+  }
+
   // `at` makes the panel that it names the current one, and changes no jumper.
   claim every commands.parse(_, _, _) returned command {
     if command is :at(name) {
@@ -115,7 +123,12 @@ fn Session.respond(edit self, line: [u8]) -> Ending? {
   claim if succeeds and result == :done { Session.finish returned _ }
 
   text = line.utf8() else fail Refusal { reason: "the line isn't UTF-8" }
-  match commands.parse(text, @room, @panel) {
+  command = commands.parse(text, @room, @panel)
+  if command is :step(:add(some(label), _)) {
+    commands.check_label(label, text, @room, @panel, @audit.inventory)
+  }
+
+  match command {
     :step(:reclassify(number)) => @reclassify(number)
     :step(:add(some(label), :one(port))) => @take_end(label, port)
     :step(step) => @take_step(step)
@@ -175,13 +188,16 @@ fn Session.reclassify(edit self, number: Int) {
   }
 }
 
+// No jumper is saved, or answered for, with another or an `at` in its label.
+spec fn Session.is_fit_to_record(self, label: Label) -> Bool {
+  not commands.may_hide_jumper(label, @room, @panel, @audit.inventory)
+    and not commands.may_hide_at(label, @audit.inventory)
+}
+
 // An end that completes a jumper is taken, and saved, as a step with both ends. So the jumper stays
 // whole when the walk is resumed, whatever the inventory then says.
 fn Session.take_end(edit self, label: Label, port: Port) {
-  claim if succeeds {
-    not commands.may_hide_jumper(label, old @room, old @panel, old @audit.inventory)
-      and not commands.may_hide_at(label, old @audit.inventory)
-  }
+  proved require @is_fit_to_record(label)
 
   // The end is in the walk once it's answered for, and takes a step just if it's new.
   claim if succeeds {
@@ -196,7 +212,6 @@ fn Session.take_end(edit self, label: Label, port: Port) {
     every id: Id<Jumper> { not (old @audit.walk).has_end(id, label, port) }
   }
 
-  commands.check_label(label, @room, @panel, @audit.inventory)
   if @audit.walk.first_with(label, port) is some(id) {
     say(["Already recorded as #{@audit.jumper(id).number}."])
   } else {
@@ -205,6 +220,8 @@ fn Session.take_end(edit self, label: Label, port: Port) {
 }
 
 fn Session.take_step(edit self, step: Step) {
+  proved require if step is :add(some(label), _) { @is_fit_to_record(label) }
+
   // The technician gets an answer only once the step is saved.
   claim before say(_) {
     WalkFolder.save_step(line: commands.line_for(step)) returned _
@@ -212,14 +229,6 @@ fn Session.take_step(edit self, step: Step) {
 
   claim if succeeds {
     adds_line(old @folder.steps, @folder.steps, commands.line_for(step))
-  }
-
-  // No jumper is saved, or answered for, with another or an `at` in its label.
-  claim before WalkFolder.save_step(_, _) {
-    if step is :add(some(label), _) {
-      not commands.may_hide_jumper(label, old @room, old @panel, old @audit.inventory)
-        and not commands.may_hide_at(label, old @audit.inventory)
-    }
   }
 
   // The answer is about this step, and about the walk as it is afterward.
@@ -231,7 +240,6 @@ fn Session.take_step(edit self, step: Step) {
     }
   }
 
-  if step is :add(some(label), _) { commands.check_label(label, @room, @panel, @audit.inventory) }
   change = @audit.apply(step)
   @folder.save_step(commands.line_for(step))
   say(report.change_lines(@audit, change))
