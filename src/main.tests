@@ -1910,3 +1910,15 @@ test "a record's label may begin with at or end in a panel, and so may a saved o
       """
   })
 }
+
+test "a walk whose steps were deleted goes on after quit or done" with scenarios {
+  with_tool(() => {
+    process = start_command(arguments, has_terminal: true)
+    press(process, "X1 A:1 B:1\r", "#1 matched")
+    remove_file("walk/steps.txt")
+    (keys, exit_code) = each(("quit\r", 3), ("done\r", 0))
+    process.type_text(keys)
+    expect process.wait_for_exit(1s) == exit_code
+    expect answers(["done"]).contains("1 matched, 0 mislabeled, 0 moved, 0 unordered; 1 missing")
+  })
+}
