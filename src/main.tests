@@ -1922,3 +1922,85 @@ test "a walk whose steps were deleted goes on after quit or done" with scenarios
     expect answers(["done"]).contains("1 matched, 0 mislabeled, 0 moved, 0 unordered; 1 missing")
   })
 }
+
+type InputKind = line_editor | plain_terminal | pipe
+type Leaving = done | quit | end_of_input
+
+// Starts a run, and gives it time to take the lines. Its input stays open.
+fn start_typing(input: InputKind, lines: Str) -> HostProcess {
+  term = if input is :plain_terminal { "dumb" } else { "xterm" }
+  process = start_command("TERM={term} {arguments}", has_terminal: input is not :pipe)
+  process.type_text(if input is :pipe { lines } else { lines.replace("\n", "\r") })
+  scenarios.wait(1s)
+  process
+}
+
+// Returns the exit code.
+fn leave(process: HostProcess, input: InputKind, leaving: Leaving) -> Int? {
+  match (leaving, input) {
+    (:end_of_input, :line_editor) => process.type_text("\u{4}")
+    (:end_of_input, _) => process.close_input()
+    (_, :pipe) => process.type_text("{leaving.name}\n")
+    else => process.type_text("{leaving.name}\r")
+  }
+
+  process.wait_for_exit(1s)
+}
+
+fn says_walk_is_kept(process: HostProcess) -> Bool {
+  printed = process.stdout()
+  printed.contains("The walk is paused") or printed.contains("The findings are saved")
+}
+
+test "however a run is left, a deleted steps.txt costs it no step" with scenarios {
+  with_tool(() => {
+    earlier = each("", "X1 A:1 ?\n", "Z A:3 B:3\nremove 1\n")
+    later = each("", "X2 A:2 B:2\n")
+    if earlier != "" { write_file("walk/steps.txt", earlier) }
+    input = each(InputKind.all)
+    process = start_typing(input, later)
+    remove_file("walk/steps.txt")
+
+    leaving = each(Leaving.all)
+    expect leave(process, input, leaving) == if leaving is :done { 0 } else { 3 }
+    expect says_walk_is_kept(process)
+    power_loss()
+    steps = earlier + later
+    expect read_file("walk/steps.txt") == if steps == "" { none } else { steps }
+  })
+}
+
+test "a signal at the prompt doesn't cost a walk its deleted steps" with scenarios {
+  with_tool(() => {
+    process = start_typing(:line_editor, "X1 A:1 B:1\n")
+    remove_file("walk/steps.txt")
+    process.signal(each(:hup, :term, :int))
+    expect process.wait_for_exit(1s) is not none and not says_walk_is_kept(process)
+    expect read_file("walk/steps.txt") == "X1 A:1 B:1\n"
+  })
+}
+
+test "if deleted steps can't be saved again, nothing is called paused or saved" with scenarios {
+  with_tool(() => {
+    input = each(InputKind.all)
+    process = start_typing(input, "X1 A:1 B:1\n")
+    remove_file("walk/steps.txt")
+    set_disk_fault(each(:full, :error, :error_after(1)))
+    expect leave(process, input, each(Leaving.all)) == 2 and not says_walk_is_kept(process)
+    expect (process.stdout() + process.stderr()).contains("steps.txt")
+    expect read_file("walk/findings.csv") is none
+  })
+}
+
+test "however a run is left, steps that were edited aren't saved over" with scenarios {
+  with_tool(() => {
+    input = each(InputKind.all)
+    process = start_typing(input, "X1 A:1 B:1\n")
+    edited = each(concat([""]), concat(["Z A:3 B:3\n"]), concat([[u8(0xff)], " A:2 B:2\n"]))
+    write_file("walk/steps.txt", edited)
+
+    leaving = each(Leaving.all)
+    expect leave(process, input, leaving) == if leaving is :done { 2 } else { 3 }
+    expect read_file_bytes("walk/steps.txt") == edited
+  })
+}
