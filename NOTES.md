@@ -24,6 +24,8 @@ None.
 13. `at` never changes a jumper that's already recorded.
 14. After a refused line that begins with the word `at` or ends in a panel's name, no short port is
     recorded until an `at` succeeds.
+15. When the tool says that a walk is paused or its findings are saved, a deleted steps.txt has cost
+    it no step.
 
 ## Other rules
 - A jumper that has one record's ends and another's label is mislabeled and disputed, and the
@@ -84,10 +86,12 @@ None.
 - An ended walk can be reopened. Its findings.csv stays as it was until the next `done`.
 - Only one run at a time can have a walk open.
 - If steps.txt is edited or replaced during a run, the run stops at its next step or `done`, and
-  saves nothing more. If the file is only deleted, the next step saves all of it again.
+  saves nothing more. It can still be paused, which leaves the file as it is.
+- A signal at the line editor's prompt puts back a deleted steps.txt, as a pause does. Anywhere
+  else it kills the run. A deleted folder isn't made again, so the next save fails.
 - If a symbolic link makes findings.csv and steps.txt one file, even one that isn't there yet,
-  `done` saves nothing and stops with exit code 2. Steps can still be taken. A hard link is allowed,
-  since a save replaces it and leaves the steps alone.
+  `done` saves no findings and stops with exit code 2. Steps can still be taken. A hard link is
+  allowed, since a save replaces it and leaves the steps alone.
 - If a step can't be saved, the program stops, and the steps before it are kept.
 - findings.csv is written for a spreadsheet, so a cell that one would run as a formula, or change
   as a number, gets a `'` in front. Labels and orders that look like dates, such as MAR12 or DEC-1,

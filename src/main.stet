@@ -29,6 +29,7 @@ claim never uses files except [
   io.make_folders,
   io.lock,
   WalkFolder.save_step,
+  WalkFolder.restore_steps,
   WalkFolder.save_findings,
 ]
 

@@ -2004,3 +2004,25 @@ test "however a run is left, steps that were edited aren't saved over" with scen
     expect read_file_bytes("walk/steps.txt") == edited
   })
 }
+
+test "steps that were deleted behind a link are saved again through it" with scenarios {
+  with_tool(() => {
+    write_file("walk/other", "X1 A:1 B:1\n")
+    file_details.make_symlink("other", "walk/steps.txt")
+    process = start_typing(:pipe, "")
+    remove_file("walk/other")
+    leaving = each(Leaving.all)
+    expect leave(process, :pipe, leaving) == if leaving is :done { 0 } else { 3 }
+    expect read_file("walk/other") == "X1 A:1 B:1\n"
+  })
+}
+
+test "done puts deleted steps back, even if the findings are linked to them" with scenarios {
+  with_tool(() => {
+    process = start_typing(:pipe, "X1 A:1 B:1\n")
+    remove_file("walk/steps.txt")
+    file_details.make_symlink("steps.txt", "walk/findings.csv")
+    expect leave(process, :pipe, :done) == 2 and process.stderr() == same_file
+    expect read_file("walk/steps.txt") == "X1 A:1 B:1\n"
+  })
+}

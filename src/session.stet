@@ -1,6 +1,7 @@
 // The conversation with the technician.
 import idmap { Id }
 import printf
+import screen_io
 import ./audit { Audit }
 import ./cabling { Label, Port }
 import ./commands { Command, Refusal }
@@ -31,17 +32,27 @@ pub fn Session.new(take room: Room, take audit: Audit, take folder: WalkFolder) 
 
 pub fn Session.run(edit self) -> Ending {
   claim if succeeds and result == :done { Session.finish returned _ }
+  claim if succeeds and result == :paused { Session.pause returned _ }
 
   ordered = @audit.inventory.records.size().with_noun("ordered connection", "ordered connections")
   say(["{ordered}. Type each jumper as LABEL PANEL:PORT PANEL:PORT, or type help."])
   if @audit.walk.jumpers.size() > 0 { say(["Going on with this walk: {report.totals(@audit)}"]) }
 
-  ending = @converse()
-  if ending is :paused {
-    say(["The walk is paused. Run the same command to go on, and type done to end it."])
+  // A signal at the prompt pauses the walk too, though without a word.
+  ending = @converse() catch screen_io.Interrupted(signal) {
+    as_cleanup(() => @folder.restore_steps())
+    fail signal
   }
 
+  if ending is :paused { @pause() }
   ending
+}
+
+fn Session.pause(self) {
+  claim before say(_) { WalkFolder.restore_steps returned _ }
+
+  @folder.restore_steps()
+  say(["The walk is paused. Run the same command to go on, and type done to end it."])
 }
 
 fn Session.converse(edit self) -> Ending {
@@ -163,7 +174,10 @@ fn Session.finish(self) {
     WalkFolder.save_findings(sheet: findings.to_csv(@audit)) returned _
   }
 
+  claim before WalkFolder.save_findings(_, _) { WalkFolder.restore_steps returned _ }
+
   say(report.closing_lines(@audit))
+  @folder.restore_steps()
   @folder.save_findings(findings.to_csv(@audit))
   say(["The findings are saved in {@folder.findings_path()}."])
 }

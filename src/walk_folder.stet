@@ -87,6 +87,24 @@ pub fn WalkFolder.save_step(edit self, line: Str) {
   io.save(@steps_path(), @steps)
 }
 
+// Saves the steps again if there are any and their file has been deleted. A file that's there is
+// left alone, whatever it holds.
+pub fn WalkFolder.restore_steps(self) {
+  claim if succeeds and not @steps.is_blank() {
+    io.save returned _
+      or any io.stat(path) returned found { path == steps_file(self) and found is not none }
+  }
+
+  claim before io.save(path, saved, durable) {
+    path == steps_file(self) and saved == @steps and durable and io.stat(path) returned none
+  }
+
+  claim never uses files except [files.read, io.save]
+
+  // Unlike `io.exists`, this follows a link, whose file may be what was deleted.
+  if not @steps.is_blank() and io.stat(@steps_path()) is none { io.save(@steps_path(), @steps) }
+}
+
 pub fn WalkFolder.findings_path(self) -> Path { "{@path}/findings.csv" }
 
 // Both names have been followed through any links, and the findings' doesn't lead to the steps.
