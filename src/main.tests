@@ -2026,3 +2026,19 @@ test "done puts deleted steps back, even if the findings are linked to them" wit
     expect read_file("walk/steps.txt") == "X1 A:1 B:1\n"
   })
 }
+
+test "the refusal for a lost port names the lowest-numbered jumper that's in it" with scenarios {
+  with_tool(() => {
+    write_cage()
+    typed = ["XC-1 PP-A:1 ?", "XC-1 PP-B:1 ?", "NEW PP-A:6 PP-B:6", "XC-2 PP-A:2 PP-B:2"]
+    _ = answers(typed, exit_code: 3, orders: 4)
+    write_file("panels.csv", io.read_text("panels.csv").replace("PP-A,6\n", ""))
+    lost = "the room has no port PP-A:6; put the port back, or take out jumper"
+    expect run_command(arguments, input: "done\n")
+      == failure("walk/steps.txt, line 3: {lost} #2 by adding remove 2 as this file's last line")
+
+    io.append_lines("walk/steps.txt", "remove 2\nOLD PP-A:6 ?\nTMP PP-A:6 PP-B:5\n")
+    expect run_command(arguments, input: "done\n")
+      == failure("walk/steps.txt, line 6: {lost} #4 by adding remove 4 as this file's last line")
+  })
+}
