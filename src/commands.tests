@@ -188,6 +188,43 @@ test "a port that's gone stops a walk just if a jumper is still in it" (
   }
 }
 
+fn problem_with(steps: Str, room: Room) -> Text {
+  _ = replay(steps, room) catch e { return e.problem }
+  "none"
+}
+
+test "doing as the refusals say opens a walk, less just the jumpers in lost ports" (
+  actions: List<Action>,
+  gone: List<PortNumber>,
+) {
+  var cage = Model.new(three_orders), steps = "", panels: Text = panels_csv
+  for action in actions { steps.add("{cage.act(action)?.saved else continue}\n") }
+  for port in gone {
+    panels = panels.replace("{port_names[port].replace(":", ",")}\n", "")
+  }
+
+  room = Room.read(panels)
+  in_lost_ports = cage.verdicts()
+    .filter(each => each.cable.ports().any(port => gone.has(port)))
+    .map(each => each.number)
+  kept =
+    replay(steps, sample_room()).jumpers.values.filter(each => not in_lost_ports.has(each.number))
+
+  for number in in_lost_ports {
+    cure = "; put the port back, or take out jumper #{number} by adding remove {number} as"
+    expect problem_with(steps, room).contains(cure)
+    steps.add("remove {number}\n")
+  }
+
+  expect replay(steps, room).jumpers.values.sorted_by(each => each.number)
+    == kept.sorted_by(each => each.number)
+}
+
+test "a line isn't blamed on a lost port if its fault is another, or it made no jumper" {
+  expect problem_with("X1 A:1 a:1\n", sample_room()) == "both ends are A:1"
+  expect problem_with("X1 C:1 C:1\n", sample_room()) == "the room has no port C:1"
+}
+
 test "a lost port doesn't part the ends that were joined in it, however it was spelled" {
   steps = "X1 A:1 ?\nX1 C:1 ?\nx1 a:1 c:1\nX2 A:2 B:2\n"
   expect replay(steps, sample_room()) fails BadLine { line: 3, problem: "the room has no port c:1" }
