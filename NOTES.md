@@ -82,7 +82,9 @@ None.
   two of them have the same name.
 - A piped line may end in LF, CR LF or CR.
 - A resumed walk is compared with the files as they are then. It's refused if one of its jumpers is
-  in a port that the panels no longer have. Put the port back, or add `remove N` to steps.txt.
+  in a port that the panels no longer have. The refusal is about the lowest-numbered such jumper. It
+  gives the last line that set its ends, and says to put the port back or add `remove N` for it. A
+  saved line that's wrong in another way, such as one port at both ends, gets no such advice.
 - An ended walk can be reopened. Its findings.csv stays as it was until the next `done`.
 - Only one run at a time can have a walk open.
 - If steps.txt is edited or replaced during a run, the run stops at its next step or `done`, and

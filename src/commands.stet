@@ -200,15 +200,29 @@ fn lost_ends(one: Str, other: Str, room: Room) -> FoundEnds? {
   :both(try (Ends.between(first, second) else Ends.between(one, other)))
 }
 
+// The last saved line that gave a jumper its ends, and what's wrong with them now.
+data BadStep { line: Int, ends: BadEnds }
+
+// The walk can't be opened to look the jumper up, so a lost port's refusal gives its number.
+fn BadStep.refusal(self, number: Int) -> BadLine {
+  var problem = @ends.message()
+  if @ends is :unknown_port(_) {
+    problem.add("; put the port back, or take out jumper #{number}")
+    problem.add(" by adding remove {number} as this file's last line")
+  }
+
+  BadLine { line: @line, problem }
+}
+
 // Returns the walk that results from these lines, each of which is a step. The room may have lost a
 // port since they were typed, which matters only if a jumper is still in it.
 pub fn replay(text: Str, room: Room) -> Walk {
-  var found = Walk.new(), problem_by_number = Map<Int, BadLine>()
+  var found = Walk.new(), problem_by_number = Map<Int, BadStep>()
   for index, line in text.replace("\r\n", "\n").split_in(ascii_set("\r\n")) {
     {
-      var problem: BadLine? = none
+      var problem: BadStep? = none
       command = parse_with(line, (one, other) => room.found_ends(one, other) catch e {
-        problem = BadLine { line: index + 1, problem: e.message() }
+        problem = BadStep { line: index + 1, ends: e }
         lost_ends(one, other, room) else fail e
       })
 
@@ -228,7 +242,8 @@ pub fn replay(text: Str, room: Room) -> Walk {
   }
 
   for id in found.in_order() {
-    if problem_by_number.get(found.jumpers.at(id).number) is some(problem) { fail problem }
+    number = found.jumpers.at(id).number
+    if problem_by_number.get(number) is some(problem) { fail problem.refusal(number) }
   }
 
   found

@@ -1,6 +1,6 @@
 import csv
 import ./model { Action, Model, PortNumber, port_names, three_orders }
-import ./samples { panels_csv, sample_room }
+import ./samples { lost_port, panels_csv, sample_room }
 
 test "a jumper is a label of any number of words, and two ports" {
   room = sample_room()
@@ -151,7 +151,7 @@ test "any steps in any room read back as the same walk" (
 test "a line that can't be replayed is named" {
   expect replay("X1 A:1 B:1\n\nX2 A:2 C:2\n", sample_room()) fails BadLine {
     line: 3,
-    problem: "the room has no port C:2",
+    problem: lost_port("C:2", 2),
   }
 
   expect replay("remove 1\n", sample_room()) fails BadLine {
@@ -179,7 +179,7 @@ test "a port that's gone stops a walk just if a jumper is still in it" (
   if cage.verdicts().first_where(each => each.cable.ports().has(gone)) is some(first) {
     expected = BadLine {
       line: line_by_number[first.number],
-      problem: "the room has no port {port}",
+      problem: lost_port(port, first.number),
     }
 
     expect replay(steps, room) fails expected
@@ -227,7 +227,7 @@ test "a line isn't blamed on a lost port if its fault is another, or it made no 
 
 test "a lost port doesn't part the ends that were joined in it, however it was spelled" {
   steps = "X1 A:1 ?\nX1 C:1 ?\nx1 a:1 c:1\nX2 A:2 B:2\n"
-  expect replay(steps, sample_room()) fails BadLine { line: 3, problem: "the room has no port c:1" }
+  expect replay(steps, sample_room()) fails BadLine { line: 3, problem: lost_port("c:1", 1) }
   resumed = replay("{steps}remove 1\n", sample_room())
   expect resumed.jumpers.values.map(jumper => jumper.number) == [3]
 }
@@ -264,6 +264,6 @@ test "saved steps have no current panel" {
   expect replay("at A\n", sample_room()) fails BadLine { line: 1, .. }
   expect replay("X1 :Z:1 ?\n", sample_room()) fails BadLine {
     line: 1,
-    problem: "the room has no port :Z:1",
+    problem: lost_port(":Z:1", 1),
   }
 }

@@ -7,7 +7,9 @@ import server/scenarios {
   power_loss, remove_file, set_disk_fault, read_file, run_command, start_command, write_file,
 }
 import ./model { Action, Line, Model, Order, three_orders }
-import ./samples { inventory_csv, inventory_header, panels_csv, with_dashes, with_hyphens }
+import ./samples {
+  inventory_csv, inventory_header, lost_port, panels_csv, with_dashes, with_hyphens,
+}
 import ./transcript
 
 const arguments = "panels.csv inventory.csv walk"
@@ -158,7 +160,7 @@ test "steps that were edited by hand are added to, or else named" with scenarios
     _ = answers(["X2 A:2 B:2", "done"])
     expect read_file("walk/steps.txt") == "X1 A:1 B:1\nX2 A:2 B:2\n"
     write_file("walk/steps.txt", "X1 A:1 B:9\n")
-    expect run_command(arguments) == failure("walk/steps.txt, line 1: the room has no port B:9")
+    expect run_command(arguments) == failure("walk/steps.txt, line 1: {lost_port("B:9", 1)}")
   })
 }
 

@@ -24,6 +24,12 @@ pub fn walk_of(lines: [Str]) -> Walk {
   found
 }
 
+// Why a walk isn't resumed, if this jumper is in a port that the room no longer has.
+pub fn lost_port(port: Str, number: Int) -> Text {
+  cure = "take out jumper #{number} by adding remove {number} as this file's last line"
+  "the room has no port {port}; put the port back, or {cure}"
+}
+
 // A hyphen, and then each dash that's taken for one.
 pub const dashes: List<Text> = [
   "-",
