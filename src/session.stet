@@ -70,6 +70,11 @@ fn Session.answer(edit self, line: [u8]) -> Ending? {
     or identical(@panel, old @panel)
     or any commands.parse(_, _, _) returned command { command is :at(_) }
 
+  // Whatever a line was refused for, it leaves none if it may have been an `at`.
+  claim if succeeds and Session.respond failed _ {
+    @panel is none or not commands.may_be_meant_as_at(line.utf8_lossy(), @room)
+  }
+
   @respond(line) catch e {
     reason = match e {
       Refusal(refusal) => refusal.reason
