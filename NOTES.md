@@ -89,8 +89,9 @@ None.
 - Only one run at a time can have a walk open.
 - If steps.txt is edited or replaced during a run, the run stops at its next step or `done`, and
   saves nothing more. It can still be paused, which leaves the file as it is.
-- A signal at the line editor's prompt puts back a deleted steps.txt, as a pause does. Anywhere
-  else it kills the run. A deleted folder isn't made again, so the next save fails.
+- A signal at the line editor's prompt puts back a deleted steps.txt, as a pause does. With
+  piped input or a plain terminal, it just kills the run.
+- A walk's folder that's deleted during a run isn't made again, so the next save fails.
 - If a symbolic link makes findings.csv and steps.txt one file, even one that isn't there yet,
   `done` saves no findings and stops with exit code 2. Steps can still be taken. A hard link is
   allowed, since a save replaces it and leaves the steps alone.
