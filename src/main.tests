@@ -12,9 +12,9 @@ import ./samples {
 }
 import ./transcript
 
-const arguments = "panels.csv inventory.csv walk"
+pub const arguments = "panels.csv inventory.csv walk"
 
-fn with_tool(scene: fn()) {
+pub fn with_tool(scene: fn()) {
   scenarios.run(main, autostart: false, () => {
     write_file("panels.csv", panels_csv)
     write_file("inventory.csv", inventory_csv)
@@ -22,8 +22,78 @@ fn with_tool(scene: fn()) {
   })
 }
 
-fn failure(message: Str) -> CommandResult {
+// The README's cage, with these labels on its four orders and this between PP and a panel's letter.
+pub fn write_cage(labels: [Str] = ["XC-1", "XC-2", "XC-3", "XC-4"], hyphen: Str = "-") {
+  var panels = "panel,port\n", orders: Text = inventory_header
+  for letter in ["A", "B"] {
+    for port in 1..=6 { panels.add("PP{hyphen}{letter},{port}\n") }
+  }
+
+  for at, label in labels {
+    orders.add("WO-{101 + at},{label},PP-A,{at + 1},PP-B,{at + 1}\n")
+  }
+
+  write_file("panels.csv", panels)
+  write_file("inventory.csv", orders)
+}
+
+pub fn failure(message: Str) -> CommandResult {
   CommandResult { exit_code: 2, stderr: "cagewalk: {message}\n" }
+}
+
+// What a piped run says on standard error, if it refused this many lines.
+pub fn warning(refused: Int) -> Text {
+  if refused == 0 { return "" }
+  lines = if refused == 1 { "1 line was" } else { "{refused} lines were" }
+  "cagewalk: {lines} refused, so the findings may be incomplete\n"
+}
+
+// Types the lines, and returns what's printed after the greeting.
+pub fn answers(lines: [Str], exit_code: Int = 0, orders: Int = 2) -> Text {
+  greeting =
+    "{orders} ordered connections. Type each jumper as LABEL PANEL:PORT PANEL:PORT, or type help.\n"
+  result = run_command(arguments, input: lines.join("\n"))
+  refused = result.stdout.lines().count(line => line.starts_with("Refused: "))
+  expect result.exit_code == exit_code and result.stderr == warning(refused)
+  expect result.stdout.starts_with(greeting)
+  result.stdout.trim_prefix(greeting).trim_end()
+}
+
+// Types the keys, and waits for the text to be among what's printed next.
+pub fn press(process: HostProcess, keys: Str, expected: Str) {
+  seen = process.terminal_output().size
+  process.type_text(keys)
+  expect becomes_true(1s, () => process.terminal_output()[seen..].contains(expected))
+}
+
+pub fn screen(process: HostProcess) -> Text {
+  var pane = tui.Pane.new(80, 24, 0)
+  _ = pane.push(process.terminal_output().bytes)
+  pane.frame(0).text()
+}
+
+pub type InputKind = line_editor | plain_terminal | pipe
+pub type Leaving = done | quit | end_of_input
+
+// Starts a run, and gives it time to take the lines. Its input stays open.
+pub fn start_typing(input: InputKind, lines: Str) -> HostProcess {
+  term = if input is :plain_terminal { "dumb" } else { "xterm" }
+  process = start_command("TERM={term} {arguments}", has_terminal: input is not :pipe)
+  process.type_text(if input is :pipe { lines } else { lines.replace("\n", "\r") })
+  scenarios.wait(1s)
+  process
+}
+
+// Returns the exit code.
+pub fn leave(process: HostProcess, input: InputKind, leaving: Leaving) -> Int? {
+  match (leaving, input) {
+    (:end_of_input, :line_editor) => process.type_text("\u{4}")
+    (:end_of_input, _) => process.close_input()
+    (_, :pipe) => process.type_text("{leaving.name}\n")
+    else => process.type_text("{leaving.name}\r")
+  }
+
+  process.wait_for_exit(1s)
 }
 
 test "a file that can't be used is named" with scenarios {
@@ -34,24 +104,6 @@ test "a file that can't be used is named" with scenarios {
     write_file("panels.csv", "panel,port\nA,\n")
     expect run_command(arguments) == failure("panels.csv, line 2: port is blank")
   })
-}
-
-// What a piped run says on standard error, if it refused this many lines.
-fn warning(refused: Int) -> Text {
-  if refused == 0 { return "" }
-  lines = if refused == 1 { "1 line was" } else { "{refused} lines were" }
-  "cagewalk: {lines} refused, so the findings may be incomplete\n"
-}
-
-// Types the lines, and returns what's printed after the greeting.
-fn answers(lines: [Str], exit_code: Int = 0, orders: Int = 2) -> Text {
-  greeting =
-    "{orders} ordered connections. Type each jumper as LABEL PANEL:PORT PANEL:PORT, or type help.\n"
-  result = run_command(arguments, input: lines.join("\n"))
-  refused = result.stdout.lines().count(line => line.starts_with("Refused: "))
-  expect result.exit_code == exit_code and result.stderr == warning(refused)
-  expect result.stdout.starts_with(greeting)
-  result.stdout.trim_prefix(greeting).trim_end()
 }
 
 test "each jumper is answered, and the end lists what nobody found" with scenarios {
@@ -213,13 +265,6 @@ test "only a disputed jumper can be reclassified" with scenarios {
     expect answers(["reclassify 4"], exit_code: 3).contains("Refused: there's no jumper #4.")
     expect read_file("walk/steps.txt") is some(steps) and not steps.contains("reclassify")
   })
-}
-
-// Types the keys, and waits for the text to be among what's printed next.
-fn press(process: HostProcess, keys: Str, expected: Str) {
-  seen = process.terminal_output().size
-  process.type_text(keys)
-  expect becomes_true(1s, () => process.terminal_output()[seen..].contains(expected))
 }
 
 test "at a terminal, Tab completes ports, Ctrl-C drops a line and Ctrl-D pauses" with scenarios {
@@ -666,21 +711,6 @@ test "however a run ends, it warns of refused lines just if they were piped in" 
     expect process.terminal_output().count("Refused: ") == refused
     expect not process.terminal_output().contains("cagewalk:")
   })
-}
-
-// The README's cage, with these labels on its four orders and this between PP and a panel's letter.
-fn write_cage(labels: [Str] = ["XC-1", "XC-2", "XC-3", "XC-4"], hyphen: Str = "-") {
-  var panels = "panel,port\n", orders: Text = inventory_header
-  for letter in ["A", "B"] {
-    for port in 1..=6 { panels.add("PP{hyphen}{letter},{port}\n") }
-  }
-
-  for at, label in labels {
-    orders.add("WO-{101 + at},{label},PP-A,{at + 1},PP-B,{at + 1}\n")
-  }
-
-  write_file("panels.csv", panels)
-  write_file("inventory.csv", orders)
 }
 
 test "two jumpers that run together on one line are refused" with scenarios {
@@ -1406,12 +1436,6 @@ test "at takes a panel's name as check does, and isn't a step" with scenarios {
   })
 }
 
-fn screen(process: HostProcess) -> Text {
-  var pane = tui.Pane.new(80, 24, 0)
-  _ = pane.push(process.terminal_output().bytes)
-  pane.frame(0).text()
-}
-
 test "the prompt names the current panel, and the history is kept" with scenarios {
   with_tool(() => {
     process = start_command(arguments, has_terminal: true)
@@ -1923,30 +1947,6 @@ test "a walk whose steps were deleted goes on after quit or done" with scenarios
     expect process.wait_for_exit(1s) == exit_code
     expect answers(["done"]).contains("1 matched, 0 mislabeled, 0 moved, 0 unordered; 1 missing")
   })
-}
-
-type InputKind = line_editor | plain_terminal | pipe
-type Leaving = done | quit | end_of_input
-
-// Starts a run, and gives it time to take the lines. Its input stays open.
-fn start_typing(input: InputKind, lines: Str) -> HostProcess {
-  term = if input is :plain_terminal { "dumb" } else { "xterm" }
-  process = start_command("TERM={term} {arguments}", has_terminal: input is not :pipe)
-  process.type_text(if input is :pipe { lines } else { lines.replace("\n", "\r") })
-  scenarios.wait(1s)
-  process
-}
-
-// Returns the exit code.
-fn leave(process: HostProcess, input: InputKind, leaving: Leaving) -> Int? {
-  match (leaving, input) {
-    (:end_of_input, :line_editor) => process.type_text("\u{4}")
-    (:end_of_input, _) => process.close_input()
-    (_, :pipe) => process.type_text("{leaving.name}\n")
-    else => process.type_text("{leaving.name}\r")
-  }
-
-  process.wait_for_exit(1s)
 }
 
 fn says_walk_is_kept(process: HostProcess) -> Bool {
