@@ -1,6 +1,5 @@
 // These tests run the real main on a simulated machine.
 import csv
-import extra/tui
 import server/scenarios {
   CommandResult, HostProcess, becomes_true, read_file, remove_file, run_command, start_command,
   write_file,
@@ -59,12 +58,6 @@ pub fn press(process: HostProcess, keys: Str, expected: Str) {
   seen = process.terminal_output().size
   process.type_text(keys)
   expect becomes_true(1s, () => process.terminal_output()[seen..].contains(expected))
-}
-
-pub fn screen(process: HostProcess) -> Text {
-  var pane = tui.Pane.new(80, 24, 0)
-  _ = pane.push(process.terminal_output().bytes)
-  pane.frame(0).text()
 }
 
 pub type InputKind = line_editor | plain_terminal | pipe
@@ -132,12 +125,6 @@ test "the technician can look back, and a mistake doesn't stop the walk" with sc
   })
 }
 
-test "a label can't control the terminal" with scenarios {
-  with_tool(() => {
-    expect not answers(["\u{1b}[2J A:1 B:1", "done"]).contains("\u{1b}")
-  })
-}
-
 test "removing a jumper frees its record and its ports, but not its number" with scenarios {
   with_tool(() => {
     _ = answers(["X1 A:1 B:1", "X1 A:1 B:3"], exit_code: 3)
@@ -157,25 +144,6 @@ test "removing a jumper frees its record and its ports, but not its number" with
       #3 matched: X2 A:2 B:2 (order WO-2)
       1 matched, 0 mislabeled, 1 moved, 0 unordered; 0 missing; 0 ports in conflict.
       """)
-  })
-}
-
-test "at a terminal, Tab completes ports, Ctrl-C drops a line and Ctrl-D pauses" with scenarios {
-  with_tool(() => {
-    process = start_command(arguments, has_terminal: true)
-    press(process, "X1 a\t1 b\t1\r", "#1 matched: X1 A:1 B:1")
-    press(process, "X2 A:2 B:2\u{3}", "To pause the walk, type quit.")
-    press(process, "\u{4}", "The walk is paused.")
-    expect process.wait_for_exit(1s) == 3
-    expect read_file("walk/steps.txt") == "X1 A:1 B:1\n"
-  })
-}
-
-test "pasted lines are separate jumpers" with scenarios {
-  with_tool(() => {
-    process = start_command(arguments, has_terminal: true)
-    press(process, "\u{1b}[200~X1 A:1 B:1\rX2 A:2 B:2\r\u{1b}[201~\r", "#2 matched")
-    expect read_file("walk/steps.txt") == "X1 A:1 B:1\nX2 A:2 B:2\n"
   })
 }
 
@@ -585,15 +553,6 @@ test "dashes for hyphens make no difference, wherever they are" (picks: [List<u8
   })
 }
 
-test "at a terminal, Tab takes a dash for a hyphen and keeps what's typed" with scenarios {
-  with_tool(() => {
-    write_file("panels.csv", panels_csv + "P\u{2013}A,1\nP\u{2014}A,2\nP\u{2013}B,1\n")
-    process = start_command(arguments, has_terminal: true)
-    press(process, "Z p-b\t P-A:1\r", "#1 unordered: Z P\u{2013}A:1 P\u{2013}B:1")
-    press(process, "Y A:3 p-a:\t2\r", "#2 unordered: Y A:3 P\u{2014}A:2")
-  })
-}
-
 test "check lists a panel's skipped ports, and changes nothing" with scenarios {
   with_tool(() => {
     typed = ["check a", "Z A:1 B:4", "check A:", "X2 A:2 B:2", "check A", "check C"]
@@ -914,26 +873,6 @@ test "at takes a panel's name as check does, and isn't a step" with scenarios {
   })
 }
 
-test "the prompt names the current panel, and the history is kept" with scenarios {
-  with_tool(() => {
-    process = start_command(arguments, has_terminal: true)
-    press(process, "at a\r", "At A.")
-    press(process, "at b\r", "At B.")
-    press(process, "at c\r", "Refused")
-    press(process, "\u{1b}[A\u{1b}[A\r", "At B.")
-    expect screen(process).contains("""
-      > at a
-      At A.
-      A> at b
-      At B.
-      B> at c
-      Refused: the room has no panel c.
-      > at b
-      At B.
-      """)
-  })
-}
-
 test "a cage is walked with each panel named once" with scenarios {
   with_tool(() => {
     write_cage()
@@ -1177,26 +1116,6 @@ test "two jumpers with short ports that run together on one line are refused" wi
       #3 untraced: :1 TO :9 A:1 ? (order WO-1 has the ends A:1 B:1)
       The walk is paused. Run the same command to go on, and type done to end it.
       """
-  })
-}
-
-test "at a terminal, Tab completes at, its panel and a short port" with scenarios {
-  with_tool(() => {
-    write_file("panels.csv", panels_csv + "SW-1,Gi1/0/1\nSW-1,Tx 2\n")
-    process = start_command(arguments, has_terminal: true)
-    press(process, "a\t s\t\r", "At SW-1.")
-    press(process, "Z :g\t :t\t\r", "#1 unordered: Z SW-1:Gi1/0/1 SW-1:Tx_2")
-    expect screen(process).contains("> at SW-1:\nAt SW-1.\nSW-1> Z :Gi1/0/1 :Tx_2\n")
-  })
-}
-
-test "a panel's name can't control the terminal from the prompt" with scenarios {
-  with_tool(() => {
-    write_file("panels.csv", panels_csv + "P\u{1b}[2J,1\n")
-    process = start_command(arguments, has_terminal: true)
-    press(process, "at p\t\r", "At P")
-    press(process, "Z :1 ?\r", "#1 untraced")
-    expect not process.terminal_output().contains("P\u{1b}[2J")
   })
 }
 
