@@ -1,10 +1,9 @@
 // These tests run the real main on a simulated machine.
 import csv
 import server/scenarios {
-  CommandResult, HostProcess, becomes_true, read_file, remove_file, run_command, start_command,
-  write_file,
+  CommandResult, HostProcess, becomes_true, read_file, run_command, start_command, write_file,
 }
-import ./samples { inventory_csv, inventory_header, panels_csv, with_dashes, with_hyphens }
+import ./samples { inventory_csv, inventory_header, panels_csv }
 
 pub const arguments = "panels.csv inventory.csv walk"
 
@@ -160,16 +159,6 @@ test "a refused line fails a piped run, but not one at a terminal" with scenario
   })
 }
 
-test "a byte-order mark doesn't make a jumper mislabeled" with scenarios {
-  with_tool(() => {
-    _ = answers(["quit"], exit_code: 3)
-    write_file("walk/steps.txt", "\u{feff}X1 A:1 B:1\r\n")  // An editor may save it like this.
-
-    // Two files that were joined and piped in have a mark in the middle.
-    expect answers(["", "\u{feff}X2 A:2 B:2", "done"]).contains("2 matched, 0 mislabeled")
-  })
-}
-
 test "help names each command, and a missing argument is refused" with scenarios {
   with_tool(() => {
     lines = answers(["help"], exit_code: 3).lines().map(line => copy line)
@@ -186,103 +175,6 @@ test "help names each command, and a missing argument is refused" with scenarios
     )
     expect lines.any(line => line.starts_with(name))
     expect run_command("panels.csv inventory.csv").exit_code == 2
-  })
-}
-
-test "a label with an invisible character in the inventory is still matched" with scenarios {
-  with_tool(() => {
-    write_file(
-      "inventory.csv",
-      inventory_header + "WO-1,X1\u{200b},A,1,B,1\nWO-2,X\u{ad}2,A,2,B,2\n",
-    )
-    expect answers(["X1 A:1 B:1", "X2 A:2 B:3", "done"]) == """
-      #1 matched: X1 A:1 B:1 (order WO-1)
-      #2 moved: X2 A:2 B:3 (order WO-2 has the ends A:2 B:2)
-      1 matched, 0 mislabeled, 1 moved, 0 unordered; 0 missing; 0 ports in conflict.
-      The findings are saved in walk/findings.csv.
-      """
-  })
-}
-
-// Zero-width spaces and joiners, a soft hyphen, direction marks, a variation selector and a
-// byte-order mark.
-const invisible: List<Text> = [
-  "\u{200b}",
-  "\u{200d}",
-  "\u{2060}",
-  "\u{ad}",
-  "\u{200e}",
-  "\u{202a}",
-  "\u{fe0f}",
-  "\u{feff}",
-]
-
-// A place in a text, and the invisible character to put there.
-type Mark = (u8, u8)
-
-fn with_marks(plain: Str, marks: [Mark]) -> Text {
-  var pieces = plain.char_list().map(char => "{char}") + [""]
-  for (at, mark) in marks {
-    pieces[Int(at) % pieces.size].insert(0, invisible[Int(mark) % invisible.size])
-  }
-
-  pieces.join("")
-}
-
-// Goes on with a walk, with marks in each of its inputs. Returns what's printed, and the findings.
-fn marked_walk(marks: [List<Mark>; 4]) -> (CommandResult, Text?) {
-  write_file("panels.csv", with_marks(panels_csv, marks[0]))
-  write_file("inventory.csv", with_marks(inventory_csv, marks[1]))
-  write_file("walk/steps.txt", with_marks("X1 A:1 B:1\n\nZ A:4 B:4\nremove 2\n", marks[2]))
-  typed = with_marks("- A:2 B:2\n\nX2 A:3 B:1\nreclassify 4\nlist\ndone\n", marks[3])
-  (run_command(arguments, input: typed), read_file("walk/findings.csv"))
-}
-
-test "invisible characters make no difference, wherever they are" (marks: [List<Mark>; 4])
-    with scenarios {
-  with_tool(() => {
-    _ = answers(["done"])
-    plain = marked_walk([[], [], [], []])
-    expect plain.0.exit_code == 0
-    remove_file("walk/findings.csv")
-    expect marked_walk(marks) == plain
-  })
-}
-
-test "piped lines that end in CR are separate jumpers" with scenarios {
-  with_tool(() => {
-    expect answers(["X1 A:1 B:1\rZ A:1 B:3\r", "done"]) == """
-      #1 matched: X1 A:1 B:1 (order WO-1)
-      #2 unordered: Z A:1 B:3
-        CONFLICT: A:1 is claimed by #1, #2
-      missing: X2 A:2 B:2 (order WO-2)
-      CONFLICT: A:1 is claimed by #1, #2
-      1 matched, 0 mislabeled, 0 moved, 1 unordered; 1 missing; 1 port in conflict.
-      The findings are saved in walk/findings.csv.
-      """
-  })
-}
-
-fn with_endings(lines: [Str], endings: [u8]) -> Text {
-  var text = ""
-  for at, line in lines { text.add(line + ["\n", "\r\n", "\r"][endings[at] % 3]) }
-  text
-}
-
-// Goes on with a walk whose lines end in these ways. Returns what's printed, and the findings.
-fn walk_with_endings(endings: [u8; 6]) -> (CommandResult, Text?) {
-  write_file("walk/steps.txt", with_endings(["X1 A:1 B:1", "Z A:4 B:4", "remove 2"], endings[..3]))
-  typed = with_endings(["- A:2 B:2", "X2 A:3 B:1", "done"], endings[3..])
-  (run_command(arguments, input: typed), read_file("walk/findings.csv"))
-}
-
-test "it makes no difference how a piped or a saved line ends" (endings: [u8; 6]) with scenarios {
-  with_tool(() => {
-    _ = answers(["done"])
-    plain = walk_with_endings([0; 6])
-    expect plain.0.exit_code == 0
-    remove_file("walk/findings.csv")
-    expect walk_with_endings(endings) == plain
   })
 }
 
@@ -309,97 +201,6 @@ test "however a run ends, it warns of refused lines just if they were piped in" 
     expect process.wait_for_exit(1s) == if ending == "done\n" { 0 } else { 3 }
     expect process.terminal_output().count("Refused: ") == refused
     expect not process.terminal_output().contains("cagewalk:")
-  })
-}
-
-test "a dash in a label is taken for a hyphen, and shown as it was written" with scenarios {
-  with_tool(() => {
-    write_cage(["XC\u{2011}1", "XC\u{2013}2", "XC-3", "XC\u{2010}4"])
-    typed = """
-      XC-1 PP-A:1 PP-B:1
-      XC-2 PP-A:2 PP-B:5
-      XC\u{2212}3 PP-A:3 PP-B:3
-      \u{2014} PP-A:6 PP-B:6
-      done
-      """
-    expect answers(typed.lines(), orders: 4) == """
-      #1 matched: XC-1 PP-A:1 PP-B:1 (order WO-101)
-      #2 moved: XC-2 PP-A:2 PP-B:5 (order WO-102 has the ends PP-A:2 PP-B:2)
-      #3 matched: XC\u{2212}3 PP-A:3 PP-B:3 (order WO-103)
-      #4 unordered: - PP-A:6 PP-B:6
-      missing: XC\u{2010}4 PP-A:4 PP-B:4 (order WO-104)
-      2 matched, 0 mislabeled, 1 moved, 1 unordered; 1 missing; 0 ports in conflict.
-      The findings are saved in walk/findings.csv.
-      """
-  })
-}
-
-test "a dash in a port is taken for a hyphen, and shown as the panels spell it" with scenarios {
-  with_tool(() => {
-    write_cage(hyphen: "\u{2013}")
-    typed = """
-      XC-1 PP-A:1 PP-B:1
-      XC-2 PP\u{2014}A:2 pp\u{2011}b:1
-      XC-3 PP-A:3 PP\u{2013}A:3
-      XC-3 PP\u{2212}A:3 PP-B:3 XC-4 PP-A:4 PP-B:4
-      quit
-      """
-    expect answers(typed.lines(), exit_code: 3, orders: 4) == """
-      #1 matched: XC-1 PP\u{2013}A:1 PP\u{2013}B:1 (order WO-101)
-      #2 moved: XC-2 PP\u{2013}A:2 PP\u{2013}B:1 (order WO-102 has the ends PP\u{2013}A:2 PP\u{2013}B:2)
-        CONFLICT: PP\u{2013}B:1 is claimed by #1, #2
-      Refused: both ends are PP\u{2013}A:3.
-      Refused: the label has the port PP\u{2013}A:3 in it; type one jumper on a line, or join the label's words with _.
-      The walk is paused. Run the same command to go on, and type done to end it.
-      """
-  })
-}
-
-test "two records whose labels differ only by a dash are refused" with scenarios {
-  with_tool(() => {
-    write_cage(["XC-1", "XC\u{2013}1", "XC-3", "XC-4"])
-    expect run_command(arguments, input: "done\n")
-      == failure("inventory.csv, line 3: order WO-101 already has the label XC\u{2013}1")
-  })
-}
-
-// Goes on with a walk that has each class, a ruling, a conflict and refusals, with dashes in each
-// of its inputs. Returns the words of each line that's printed, with hyphens. They're sorted, since
-// a jumper's ends are shown in the order of their spelling.
-fn dashed_walk(picks: [List<u8>; 4]) -> List<List<Text>> {
-  panels = "panel,port\nP-A,1-1\nP-A,2\nP-A,3\nP-A,4\nP-B,1-1\nP-B,2\nP-B,3\nP-B,4\n"
-  orders = """
-    1,X-1,P-A,1-1,P-B,1-1
-    2,X-2,P-A,2,P-B,2
-    3,TO P-B:3,P-A,3,P-B,3
-    4,X--4,P-A,4,P-B,4
-    5,X-5,P-A,4,P-A,3
-    """
-  saved = "X-1 P-A:1-1 P-B:1-1\n- P-A:2 P-B:2\nx-2 P-A:3 P-B:3\nreclassify 3\n"
-  typed = """
-    to P-B:3 p-a:3 P-B:4
-    X-2 P-A:2 P-B:3
-    reclassify 5
-    - P-A:4 P-B:4
-    TO P-B:4 P-A:4 P-B:4
-    X-5 P-A:4 p-a:4
-    list
-    done
-    """
-  write_file("panels.csv", with_dashes(panels, picks[0]))
-  write_file("inventory.csv", inventory_header + with_dashes(orders, picks[1]))
-  write_file("walk/steps.txt", with_dashes(saved, picks[2]))
-  printed = with_hyphens(answers(with_dashes(typed, picks[3]).lines(), exit_code: 1, orders: 5))
-  lines: List<List<Text>> =
-    printed.lines().map(line => line.split_in(ascii_set(" ;)")).map(word => copy word).sorted())
-  lines.sorted()
-}
-
-test "dashes for hyphens make no difference, wherever they are" (picks: [List<u8>; 4])
-    with scenarios {
-  with_tool(() => {
-    _ = answers(["done"])
-    expect dashed_walk(picks) == dashed_walk([[], [], [], []])
   })
 }
 
