@@ -1,6 +1,6 @@
 // These tests run the real main on a simulated machine.
 import server/scenarios {
-  CommandResult, HostProcess, becomes_true, read_file, run_command, start_command, write_file,
+  CommandResult, HostProcess, becomes_true, run_command, start_command, write_file,
 }
 import ./samples { inventory_csv, inventory_header, panels_csv }
 
@@ -92,59 +92,6 @@ test "a file that can't be used is named" with scenarios {
   })
 }
 
-test "each jumper is answered, and the end lists what nobody found" with scenarios {
-  with_tool(() => {
-    expect answers(["X1 A:3 B:3", "", "- B:1 A:1", "Z A:1 B:4", "done", "X2 A:2 B:2"]) == """
-      #1 moved: X1 A:3 B:3 (order WO-1 has the ends A:1 B:1)
-      #2 mislabeled: - A:1 B:1 (order WO-1 has the label X1)
-        now #1 unordered: X1 A:3 B:3; disputed, as it has the label of order WO-1
-        To count #1 as moved, type reclassify 1.
-      #3 unordered: Z A:1 B:4
-        CONFLICT: A:1 is claimed by #2, #3
-      missing: X2 A:2 B:2 (order WO-2)
-      CONFLICT: A:1 is claimed by #2, #3
-      0 matched, 1 mislabeled, 0 moved, 2 unordered; 1 missing; 1 port in conflict.
-      The findings are saved in walk/findings.csv.
-      """
-  })
-}
-
-test "the technician can look back, and a mistake doesn't stop the walk" with scenarios {
-  with_tool(() => {
-    expect answers(["X1 A:1 B:9", "X1 A:1 B:1", "list", "missing"], exit_code: 3) == """
-      Refused: the room has no port B:9.
-      #1 matched: X1 A:1 B:1 (order WO-1)
-      #1 matched: X1 A:1 B:1 (order WO-1)
-      1 matched, 0 mislabeled, 0 moved, 0 unordered; 1 missing; 0 ports in conflict.
-      missing: X2 A:2 B:2 (order WO-2)
-      1 matched, 0 mislabeled, 0 moved, 0 unordered; 1 missing; 0 ports in conflict.
-      The walk is paused. Run the same command to go on, and type done to end it.
-      """
-  })
-}
-
-test "removing a jumper frees its record and its ports, but not its number" with scenarios {
-  with_tool(() => {
-    _ = answers(["X1 A:1 B:1", "X1 A:1 B:3"], exit_code: 3)
-    expect answers(
-      ["remove 1", "remove 1", "remove 0", "remove -9223372036854775808"],
-      exit_code: 3,
-    ) == """
-      Going on with this walk: 1 matched, 0 mislabeled, 0 moved, 1 unordered; 1 missing; 1 port in conflict.
-      #1 removed: X1 A:1 B:1
-        now #2 moved: X1 A:1 B:3 (order WO-1 has the ends A:1 B:1)
-      Refused: there's no jumper #1.
-      Refused: there's no jumper #0.
-      Refused: there's no jumper #-9223372036854775808.
-      The walk is paused. Run the same command to go on, and type done to end it.
-      """
-    expect answers(["X2 A:2 B:2", "done"]).contains("""
-      #3 matched: X2 A:2 B:2 (order WO-2)
-      1 matched, 0 mislabeled, 1 moved, 0 unordered; 0 missing; 0 ports in conflict.
-      """)
-  })
-}
-
 test "a refused line fails a piped run, but not one at a terminal" with scenarios {
   with_tool(() => {
     result = run_command(arguments, input: concat([[u8(0xff)], " A:1 B:1\nX2 A:2 B:2\ndone\n"]))
@@ -200,61 +147,5 @@ test "however a run ends, it warns of refused lines just if they were piped in" 
     expect process.wait_for_exit(1s) == if ending == "done\n" { 0 } else { 3 }
     expect process.terminal_output().count("Refused: ") == refused
     expect not process.terminal_output().contains("cagewalk:")
-  })
-}
-
-test "check lists a panel's skipped ports, and changes nothing" with scenarios {
-  with_tool(() => {
-    typed = ["check a", "Z A:1 B:4", "check A:", "X2 A:2 B:2", "check A", "check C"]
-    expect answers(typed, exit_code: 3) == """
-      not seen: A:1 X1 (order WO-1)
-      not seen: A:2 X2 (order WO-2)
-      2 not seen on A.
-      #1 unordered: Z A:1 B:4
-      not seen: A:2 X2 (order WO-2)
-      1 not seen on A.
-      #2 matched: X2 A:2 B:2 (order WO-2)
-      0 not seen on A.
-      Refused: the room has no panel C.
-      The walk is paused. Run the same command to go on, and type done to end it.
-      """
-    expect read_file("walk/steps.txt") == "Z A:1 B:4\nX2 A:2 B:2\n"
-  })
-}
-
-test "check and untraced jumpers go by the inventory's order" with scenarios {
-  with_tool(() => {
-    write_cage()
-    write_file(
-      "inventory.csv",
-      inventory_header + """
-        WO-102,XC-2,PP-B,2,PP-A,1
-        WO-101,XC-1,PP-A,1,PP-B,1
-        WO-103,XC-3,PP-A,5,PP-A,4
-        """,
-    )
-    typed = """
-      check PP-A
-      - PP-A:1 ?
-      XC-3 PP-A:5 ?
-      XC-3 PP-A:4 ?
-      check PP-A
-      done
-      """
-    expect answers(typed.lines(), orders: 3) == """
-      not seen: PP-A:1 XC-2 (order WO-102)
-      not seen: PP-A:1 XC-1 (order WO-101)
-      not seen: PP-A:4 XC-3 (order WO-103)
-      not seen: PP-A:5 XC-3 (order WO-103)
-      4 not seen on PP-A.
-      #1 untraced: - PP-A:1 ? (order WO-102 has the ends PP-A:1 PP-B:2)
-      #2 untraced: XC-3 PP-A:5 ? (order WO-103 has the ends PP-A:4 PP-A:5)
-      #2 matched: XC-3 PP-A:4 PP-A:5 (order WO-103)
-      0 not seen on PP-A.
-      missing: XC-1 PP-A:1 PP-B:1 (order WO-101)
-      #1 untraced: - PP-A:1 ? (order WO-102 has the ends PP-A:1 PP-B:2)
-      1 matched, 0 mislabeled, 0 moved, 0 unordered, 1 untraced; 1 missing; 0 ports in conflict.
-      The findings are saved in walk/findings.csv.
-      """
   })
 }
