@@ -1,4 +1,5 @@
-// These tests run the real main on a simulated machine.
+// These tests run the real main on a simulated machine. They're about its arguments, its warning
+// and its exit code. Each other subject has a file in scenes/, which uses the helpers below.
 import server/scenarios {
   CommandResult, HostProcess, becomes_true, run_command, start_command, write_file,
 }

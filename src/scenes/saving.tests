@@ -57,23 +57,28 @@ test "whatever fails, the findings are the old ones or the new ones" with scenar
   })
 }
 
-// Each of these has a line in the answer that begins with #, and is saved just as it's typed.
-const four_steps: List<Text> = ["X2 A:1 B:1\n", "- A:3 B:1\n", "reclassify 1\n", "remove 2\n"]
+// Types the lines while anything may fail, and then the ones that weren't kept. Each has a line in
+// its answer that begins with #, and is saved as its line of `steps`. An earlier run takes the
+// first `earlier` of them, with no failure. Returns what the last run prints.
+fn type_through_failures(typed: [Text], steps: [Text], earlier: Int = 0) -> Text {
+  if earlier > 0 { _ = answers(typed[..earlier], exit_code: 3) }
+  result = simulate(() => run_command(arguments, input: typed[earlier..].join("")))
+  answered = earlier + result.stdout.lines().count(line => line.starts_with("#"))
+  power_loss()
+
+  saved = read_file("walk/steps.txt") else ""
+  kept = saved.lines().size
+  expect answered <= kept <= answered + 1 and saved == steps[..kept].join("")
+  printed = answers(typed[kept..] + ["done"])
+  expect read_file("walk/steps.txt") == steps.join("")
+  printed
+}
 
 test "whatever fails, each step that was answered is kept, and none is cut short" with scenarios {
   with_tool(() => {
-    earlier = each(0, 1)  // This is how many steps an earlier run took.
-    if earlier > 0 { _ = answers(four_steps[..earlier], exit_code: 3) }
-    result = simulate(() => run_command(arguments, input: four_steps[earlier..].join("")))
-    answered = earlier + result.stdout.lines().count(line => line.starts_with("#"))
-    power_loss()
-
-    saved = read_file("walk/steps.txt") else ""
-    kept = saved.lines().size
-    expect answered <= kept <= answered + 1 and saved == four_steps[..kept].join("")
-    expect answers(four_steps[kept..] + ["done"])
+    steps: List<Text> = ["X2 A:1 B:1\n", "- A:3 B:1\n", "reclassify 1\n", "remove 2\n"]
+    expect type_through_failures(steps, steps, earlier: each(0, 1))
       .contains("0 mislabeled, 1 moved, 0 unordered; 1 missing")
-    expect read_file("walk/steps.txt") == four_steps.join("")
   })
 }
 
@@ -81,16 +86,8 @@ test "whatever fails, each end that was answered is kept, and joined as it was" 
   with_tool(() => {
     typed: List<Text> = ["X1 A:1 ?\n", "Z A:3 ?\n", "Z B:3 ?\n", "X1 B:1 ?\n", "Z A:3 B:3\n"]
     steps = typed.map(line => line.replace("X1 B:1 ?", "X1 A:1 B:1"))
-    result = simulate(() => run_command(arguments, input: typed.join("")))
-    answered = result.stdout.lines().count(line => line.starts_with("#"))
-    power_loss()
-
-    saved = read_file("walk/steps.txt") else ""
-    kept = saved.lines().size
-    expect answered <= kept <= answered + 1 and saved == steps[..kept].join("")
-    expect answers(typed[kept..] + ["done"])
+    expect type_through_failures(typed, steps)
       .contains("1 matched, 0 mislabeled, 0 moved, 1 unordered;")
-    expect read_file("walk/steps.txt") == steps.join("")
   })
 }
 

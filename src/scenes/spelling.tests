@@ -3,6 +3,32 @@ import server/scenarios { CommandResult, read_file, remove_file, run_command, wr
 import ../main { answers, arguments, failure, with_tool, write_cage }
 import ../samples { inventory_csv, inventory_header, panels_csv, with_dashes, with_hyphens }
 
+// The text of each of a run's inputs.
+data Inputs { panels: Text, inventory: Text, saved: Text, typed: Text }
+
+const plain_inputs = Inputs {
+  panels: panels_csv,
+  inventory: inventory_csv,
+  saved: "X1 A:1 B:1\n\nZ A:4 B:4\nremove 2\n",
+  typed: "- A:2 B:2\n\nX2 A:3 B:1\nreclassify 4\nlist\ndone\n",
+}
+
+// Goes on with a saved walk. Returns what's printed, and the findings.
+fn walk_with(inputs: Inputs) -> (CommandResult, Text?) {
+  write_file("panels.csv", inputs.panels)
+  write_file("inventory.csv", inputs.inventory)
+  write_file("walk/steps.txt", inputs.saved)
+  (run_command(arguments, input: inputs.typed), read_file("walk/findings.csv"))
+}
+
+fn check_same_as_plain(respelled: Inputs) {
+  _ = answers(["done"])
+  plain = walk_with(plain_inputs)
+  expect plain.0.exit_code == 0
+  remove_file("walk/findings.csv")
+  expect walk_with(respelled) == plain
+}
+
 test "a byte-order mark doesn't make a jumper mislabeled" with scenarios {
   with_tool(() => {
     _ = answers(["quit"], exit_code: 3)
@@ -53,23 +79,15 @@ fn with_marks(plain: Str, marks: [Mark]) -> Text {
   pieces.join("")
 }
 
-// Goes on with a walk, with marks in each of its inputs. Returns what's printed, and the findings.
-fn marked_walk(marks: [List<Mark>; 4]) -> (CommandResult, Text?) {
-  write_file("panels.csv", with_marks(panels_csv, marks[0]))
-  write_file("inventory.csv", with_marks(inventory_csv, marks[1]))
-  write_file("walk/steps.txt", with_marks("X1 A:1 B:1\n\nZ A:4 B:4\nremove 2\n", marks[2]))
-  typed = with_marks("- A:2 B:2\n\nX2 A:3 B:1\nreclassify 4\nlist\ndone\n", marks[3])
-  (run_command(arguments, input: typed), read_file("walk/findings.csv"))
-}
-
 test "invisible characters make no difference, wherever they are" (marks: [List<Mark>; 4])
     with scenarios {
   with_tool(() => {
-    _ = answers(["done"])
-    plain = marked_walk([[], [], [], []])
-    expect plain.0.exit_code == 0
-    remove_file("walk/findings.csv")
-    expect marked_walk(marks) == plain
+    check_same_as_plain(Inputs {
+      panels: with_marks(plain_inputs.panels, marks[0]),
+      inventory: with_marks(plain_inputs.inventory, marks[1]),
+      saved: with_marks(plain_inputs.saved, marks[2]),
+      typed: with_marks(plain_inputs.typed, marks[3]),
+    })
   })
 }
 
@@ -87,26 +105,21 @@ test "piped lines that end in CR are separate jumpers" with scenarios {
   })
 }
 
-fn with_endings(lines: [Str], endings: [u8]) -> Text {
+// `endings` picks the ending of each line.
+fn with_endings(plain: Str, endings: [u8]) -> Text {
   var text = ""
-  for at, line in lines { text.add(line + ["\n", "\r\n", "\r"][endings[at] % 3]) }
+  for index, line in plain.lines() { text.add(line + ["\n", "\r\n", "\r"][endings[index] % 3]) }
   text
 }
 
-// Goes on with a walk whose lines end in these ways. Returns what's printed, and the findings.
-fn walk_with_endings(endings: [u8; 6]) -> (CommandResult, Text?) {
-  write_file("walk/steps.txt", with_endings(["X1 A:1 B:1", "Z A:4 B:4", "remove 2"], endings[..3]))
-  typed = with_endings(["- A:2 B:2", "X2 A:3 B:1", "done"], endings[3..])
-  (run_command(arguments, input: typed), read_file("walk/findings.csv"))
-}
-
-test "it makes no difference how a piped or a saved line ends" (endings: [u8; 6]) with scenarios {
+test "it makes no difference how a piped or a saved line ends" (saved: [u8; 4], typed: [u8; 6])
+    with scenarios {
   with_tool(() => {
-    _ = answers(["done"])
-    plain = walk_with_endings([0; 6])
-    expect plain.0.exit_code == 0
-    remove_file("walk/findings.csv")
-    expect walk_with_endings(endings) == plain
+    check_same_as_plain(Inputs {
+      ..plain_inputs,
+      saved: with_endings(plain_inputs.saved, saved),
+      typed: with_endings(plain_inputs.typed, typed),
+    })
   })
 }
 
