@@ -8,6 +8,16 @@ fn audit_for(expected: Model, take found: Walk) -> Audit {
   Audit.new(Inventory.read(expected.inventory_csv(), sample_room()), found)
 }
 
+fn audit_after(orders: [Order], actions: [Action]) -> Audit {
+  var cage = Model.new(orders)
+  var audit = audit_for(cage, Walk.new())
+  for action in actions {
+    _ = audit.apply(step_of(cage.act(action)?.saved else continue))
+  }
+
+  audit
+}
+
 fn model_findings(expected: Model) -> List<Text> {
   found: List<Text> = expected.verdicts().map(verdict => {
     line = "{verdict.number} {verdict.class}"
@@ -52,12 +62,7 @@ test "reclassifying a disputed jumper always makes it moved" (
   orders: List<Order>,
   actions: List<Action>,
 ) {
-  var expected = Model.new(each(three_orders, orders))
-  var audit = audit_for(expected, Walk.new())
-  for action in actions {
-    _ = audit.apply(step_of(expected.act(action)?.saved else continue))
-  }
-
+  audit = audit_after(each(three_orders, orders), actions)
   for id in audit.walk.in_order() {
     var trial = copy audit
     _ = trial.apply(:reclassify(audit.jumper(id).number))
@@ -70,12 +75,7 @@ test "taking out the untraced jumpers changes no whole jumper's class or record"
   orders: List<Order>,
   actions: List<Action>,
 ) {
-  var expected = Model.new(each(three_orders, orders))
-  var audit = audit_for(expected, Walk.new())
-  for action in actions {
-    _ = audit.apply(step_of(expected.act(action)?.saved else continue))
-  }
-
+  audit = audit_after(each(three_orders, orders), actions)
   var without = copy audit
   for id in audit.walk.untraced() { _ = without.apply(:remove(audit.jumper(id).number)) }
   for id in without.walk.in_order() {

@@ -88,9 +88,9 @@ const awkward: List<Text> = [
 ]
 
 type Piece = awkward(u8) | any_text(Text)
-type Name = List<Piece> where it.size <= 4
+type AwkwardName = List<Piece> where it.size <= 4
 
-fn spelled(name: Name) -> Text {
+fn awkward_text(name: AwkwardName) -> Text {
   pieces: List<Text> = name.map(piece => match piece {
     :awkward(at) => awkward[Int(at) % awkward.size]
     :any_text(text) => text
@@ -100,13 +100,13 @@ fn spelled(name: Name) -> Text {
 }
 
 // Returns a room with those of the ports that it can have, and their names as they'd be typed.
-fn room_with(ports: [(Name, Name)]) -> (Room, List<Text>) {
+fn awkward_room(ports: [(AwkwardName, AwkwardName)]) -> (Room, List<Text>) {
   var sheet = "panel,port\nA,1\nB,1\n", typed: List<Text> = ["a:1", "b:1"]
   for (panel, port) in ports {
     var longer = copy sheet
-    csv.add_exact_row(edit longer, [spelled(panel), spelled(port)], ',')
+    csv.add_exact_row(edit longer, [awkward_text(panel), awkward_text(port)], ',')
     _ = Room.read(longer) catch _ { continue }
-    seen = [panel, port].map(name => unicode.words(visible(spelled(name))).join("_"))
+    seen = [panel, port].map(name => unicode.words(visible(awkward_text(name))).join("_"))
     if seen[0].is_empty() { continue }  // A blank row is ignored.
     sheet = longer
     typed.push(seen.join(":"))
@@ -115,19 +115,19 @@ fn room_with(ports: [(Name, Name)]) -> (Room, List<Text>) {
   (Room.read(sheet), typed)
 }
 
-type Typed = jumper(Name, u8, u8?) | remove(u8) | reclassify(u8)
+type Typed = jumper(AwkwardName, u8, u8?) | remove(u8) | reclassify(u8)
 
 test "any steps in any room read back as the same walk" (
-  ports: List<(Name, Name)>,
+  ports: List<(AwkwardName, AwkwardName)>,
   lines: List<Typed>,
 ) {
-  (room, typed_ports) = room_with(ports)
+  (room, typed_ports) = awkward_room(ports)
   var found = Walk.new(), saved = ""
   for typed in lines {
     numbers = found.in_order().map(id => found.jumpers.at(id).number)
     line = match typed {
       :jumper(name, one, other) => {
-        label = if unicode.trim(spelled(name)).is_empty() { "-" } else { spelled(name) }
+        label = if unicode.trim(awkward_text(name)).is_empty() { "-" } else { awkward_text(name) }
         picks: List<u8?> = [one, other]
         ends = picks.map(pick => pick.map(at => typed_ports[Int(at) % typed_ports.size]) else "?")
         if ends[0] == ends[1] { continue }

@@ -40,19 +40,19 @@ test "a panel that's written in two cases completes to its ports" {
   expect room.completions("sw:") == ["SW:1", "sw:2"]
 }
 
-type Name = (u8, u8?, u8?)
+type TinyName = (u8, u8?, u8?)
 
 // With so few characters, names often begin alike or differ only in case or dashes.
-fn spelled(name: Name) -> Text {
+fn tiny_text(name: TinyName) -> Text {
   characters: List<Text> = ["A", "a", "1", ":", "é", "É", "-", "\u{2013}"]
   picks: List<u8?> = [name.0, name.1, name.2]
   picks.filter_map(pick => characters[Int(try pick) % characters.size]).join("")
 }
 
-fn room_with(ports: [(Name, Name)]) -> Room {
+fn crowded_room(ports: [(TinyName, TinyName)]) -> Room {
   var text = "panel,port\n"
   for (panel, port) in ports {
-    longer = "{text}{spelled(panel)},{spelled(port)}\n"
+    longer = "{text}{tiny_text(panel)},{tiny_text(port)}\n"
     _ = Room.read(longer) catch _ { continue }  // It's listed already.
     text = longer
   }
@@ -61,9 +61,9 @@ fn room_with(ports: [(Name, Name)]) -> Room {
 }
 
 test "whatever part of a port's name is typed, Tab adds to it and leads to the port" (
-  ports: List<(Name, Name)>,
+  ports: List<(TinyName, TinyName)>,
 ) {
-  room = room_with(ports)
+  room = crowded_room(ports)
   for name, _ in room.ports {
     for (at, _) in unicode.char_indices(name) {
       typed = name[..at]
@@ -75,22 +75,22 @@ test "whatever part of a port's name is typed, Tab adds to it and leads to the p
 }
 
 test "in any room, a short name and Tab reach just the current panel's ports" (
-  ports: List<(Name, Name)>,
+  ports: List<(TinyName, TinyName)>,
 ) {
-  room = room_with(ports)
+  room = crowded_room(ports)
   for (panel_name, _) in ports {
-    current = room.panel(spelled(panel_name))
+    current = room.panel(tiny_text(panel_name))
     offered = room.short_completions(":", current)
     for (_, port_name) in ports {
-      short = ":{spelled(port_name)}"
+      short = ":{tiny_text(port_name)}"
       if room.find(short) is some(port) {
         expect room.find_at(short, current) == port
         expect not offered.any(each => key_of(each) == key_of(short))
         continue
       }
 
-      listing = room.ports.get(key_of(spelled(panel_name) + short))
-      is_own = listing is some(row) and key_of(row.panel) == key_of("{spelled(panel_name)}:")
+      listing = room.ports.get(key_of(tiny_text(panel_name) + short))
+      is_own = listing is some(row) and key_of(row.panel) == key_of("{tiny_text(panel_name)}:")
       expect room.find_at(short, current) == if is_own { listing?.port } else { none }
       expect offered.any(each => key_of(each) == key_of(short)) == is_own
     }
@@ -120,11 +120,11 @@ test "other marks aren't taken for a hyphen" {
 }
 
 test "in any room, a name is a panel's just if that panel can be found" (
-  ports: List<(Name, Name)>,
-  other: Name,
+  ports: List<(TinyName, TinyName)>,
+  other: TinyName,
 ) {
-  room = room_with(ports)
-  for name in ports.map(port => spelled(port.0)) + [spelled(other)] {
+  room = crowded_room(ports)
+  for name in ports.map(port => tiny_text(port.0)) + [tiny_text(other)] {
     expect room.has_panel(name) == (room.panel(name) is not none)
     if room.has_panel(name) {
       expect room.has_panel_at_end_of("at{name}") and room.has_panel_at_end_of("at{name}:")
