@@ -43,8 +43,8 @@ pub fn warning(refused: Int) -> Text {
 
 // Types the lines, and returns what's printed after the greeting.
 pub fn answers(lines: [Str], exit_code: Int = 0, orders: Int = 2) -> Text {
-  greeting =
-    "{orders} ordered connections. Type each jumper as LABEL PANEL:PORT PANEL:PORT, or type help.\n"
+  ordered = if orders == 1 { "1 ordered connection" } else { "{orders} ordered connections" }
+  greeting = "{ordered}. Type each jumper as LABEL PANEL:PORT PANEL:PORT, or type help.\n"
   result = run_command(arguments, input: lines.join("\n"))
   refused = result.stdout.lines().count(line => line.starts_with("Refused: "))
   expect result.exit_code == exit_code and result.stderr == warning(refused)
@@ -83,29 +83,6 @@ pub fn leave(process: HostProcess, input: InputKind, leaving: Leaving) -> Int? {
   process.wait_for_exit(1s)
 }
 
-test "a file that can't be used is named" with scenarios {
-  with_tool(() => {
-    expect run_command("x inventory.csv walk") == failure("\"x\": no such file or folder")
-    write_file("inventory.csv", inventory_csv + "WO-3,X3,A,3,C,3\n")
-    expect run_command(arguments) == failure("inventory.csv, line 4: the room has no port C:3")
-    write_file("panels.csv", "panel,port\nA,\n")
-    expect run_command(arguments) == failure("panels.csv, line 2: port is blank")
-  })
-}
-
-test "a refused line fails a piped run, but not one at a terminal" with scenarios {
-  with_tool(() => {
-    result = run_command(arguments, input: concat([[u8(0xff)], " A:1 B:1\nX2 A:2 B:2\ndone\n"]))
-    expect result.exit_code == 1 and result.stdout.contains("Refused: the line isn't UTF-8.")
-    expect result.stderr == "cagewalk: 1 line was refused, so the findings may be incomplete\n"
-
-    process = start_command(arguments, has_terminal: true)
-    press(process, "X1 A:1\r", "Refused")
-    press(process, "done\r", "The findings are saved")
-    expect process.wait_for_exit(1s) == 0
-  })
-}
-
 test "help names each command, and a missing argument is refused" with scenarios {
   with_tool(() => {
     lines = answers(["help"], exit_code: 3).lines().map(line => copy line)
@@ -122,6 +99,38 @@ test "help names each command, and a missing argument is refused" with scenarios
     )
     expect lines.any(line => line.starts_with(name))
     expect run_command("panels.csv inventory.csv").exit_code == 2
+  })
+}
+
+test "a file that can't be used is named" with scenarios {
+  with_tool(() => {
+    expect run_command("x inventory.csv walk") == failure("\"x\": no such file or folder")
+    write_file("inventory.csv", inventory_csv + "WO-3,X3,A,3,C,3\n")
+    expect run_command(arguments) == failure("inventory.csv, line 4: the room has no port C:3")
+    write_file("panels.csv", "panel,port\nA,\n")
+    expect run_command(arguments) == failure("panels.csv, line 2: port is blank")
+  })
+}
+
+test "an inventory that orders the same ends twice is refused" with scenarios {
+  with_tool(() => {
+    write_cage()
+    io.append_lines("inventory.csv", "WO-105,XC-5,pp-b,2,pp-a,2\n")
+    expect run_command(arguments, input: "done\n")
+      == failure("inventory.csv, line 6: order WO-102 already has the ends PP-A:2 PP-B:2")
+  })
+}
+
+test "a refused line fails a piped run, but not one at a terminal" with scenarios {
+  with_tool(() => {
+    result = run_command(arguments, input: concat([[u8(0xff)], " A:1 B:1\nX2 A:2 B:2\ndone\n"]))
+    expect result.exit_code == 1 and result.stdout.contains("Refused: the line isn't UTF-8.")
+    expect result.stderr == "cagewalk: 1 line was refused, so the findings may be incomplete\n"
+
+    process = start_command(arguments, has_terminal: true)
+    press(process, "X1 A:1\r", "Refused")
+    press(process, "done\r", "The findings are saved")
+    expect process.wait_for_exit(1s) == 0
   })
 }
 

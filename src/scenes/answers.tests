@@ -1,4 +1,4 @@
-// The answers to whole jumpers, and to remove, list, missing, check and done.
+// The answers to whole jumpers, and to remove, list, missing, check, help and done.
 import server/scenarios { read_file, write_file }
 import ../main { answers, with_tool, write_cage }
 import ../samples { inventory_header }
@@ -108,6 +108,61 @@ test "check and untraced jumpers go by the inventory's order" with scenarios {
       #1 untraced: - PP-A:1 ? (order WO-102 has the ends PP-A:1 PP-B:2)
       1 matched, 0 mislabeled, 0 moved, 0 unordered, 1 untraced; 1 missing; 0 ports in conflict.
       The findings are saved in walk/findings.csv.
+      """
+  })
+}
+
+test "a jumper that's typed twice is in conflict until one is removed" with scenarios {
+  with_tool(() => {
+    write_cage()
+    typed = ["XC-1 PP-A:1 PP-B:1", "", "  ", "XC-1 PP-B:1 PP-A:1", "Done", "XC-2 PP-A:2 PP-B:2"]
+    expect answers(typed, orders: 4) == """
+      #1 matched: XC-1 PP-A:1 PP-B:1 (order WO-101)
+      #2 unordered: XC-1 PP-A:1 PP-B:1
+        CONFLICT: PP-A:1 is claimed by #1, #2
+        CONFLICT: PP-B:1 is claimed by #1, #2
+      missing: XC-2 PP-A:2 PP-B:2 (order WO-102)
+      missing: XC-3 PP-A:3 PP-B:3 (order WO-103)
+      missing: XC-4 PP-A:4 PP-B:4 (order WO-104)
+      CONFLICT: PP-A:1 is claimed by #1, #2
+      CONFLICT: PP-B:1 is claimed by #1, #2
+      1 matched, 0 mislabeled, 0 moved, 1 unordered; 3 missing; 2 ports in conflict.
+      The findings are saved in walk/findings.csv.
+      """
+    expect answers(["remove #1", "XC-2 PP-A:2 PP-B:2", "done"], orders: 4) == """
+      Going on with this walk: 1 matched, 0 mislabeled, 0 moved, 1 unordered; 3 missing; 2 ports in conflict.
+      #1 removed: XC-1 PP-A:1 PP-B:1
+        now #2 matched: XC-1 PP-A:1 PP-B:1 (order WO-101)
+      #3 matched: XC-2 PP-A:2 PP-B:2 (order WO-102)
+      missing: XC-3 PP-A:3 PP-B:3 (order WO-103)
+      missing: XC-4 PP-A:4 PP-B:4 (order WO-104)
+      2 matched, 0 mislabeled, 0 moved, 0 unordered; 2 missing; 0 ports in conflict.
+      The findings are saved in walk/findings.csv.
+      """
+  })
+}
+
+test "help lists the commands, and explains short ports and single ends" with scenarios {
+  with_tool(() => {
+    write_cage()
+    expect answers(["help"], exit_code: 3, orders: 4) == """
+      LABEL PANEL:PORT PANEL:PORT  record a jumper, with - for the label if it has none
+      LABEL PANEL:PORT ?           record one end of a jumper that you haven't traced
+      at PANEL                     set the current panel, and then type its ports as :PORT
+      remove N                     take back jumper number N
+      reclassify N                 count a disputed jumper as moved, or undo that
+      list                         show the jumpers and conflicts so far
+      missing                      show the connections not found yet, and the untraced jumpers
+      check PANEL                  show the panel's ordered ports that no jumper is in
+      done                         end the walk, and save the findings
+      quit                         pause the walk, to go on with it later
+      Tab completes a port's name.
+      Either end may be short, as in XC-1 :1 :2. Full names still work, and don't change the panel.
+      There's no current panel when a run begins, or after at is given a name that the room lacks.
+      One end is an untraced jumper, unless a jumper already has its label and port. It becomes
+      whole when its ordered far end is typed with the same label, or when you type both ends.
+      Until then it can only get a record that no whole jumper has, which then isn't missing.
+      The walk is paused. Run the same command to go on, and type done to end it.
       """
   })
 }

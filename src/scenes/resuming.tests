@@ -106,3 +106,24 @@ test "the refusal for a lost port names the lowest-numbered jumper that's in it"
       == failure("walk/steps.txt, line 6: {lost} #4 by adding remove 4 as this file's last line")
   })
 }
+
+test "ends that were joined in a lost port still use up their numbers" with scenarios {
+  with_tool(() => {
+    write_cage()
+    write_file("panels.csv", io.read_text("panels.csv").replace("PP-A,6\n", ""))
+    write_file(
+      "walk/steps.txt",
+      "NEW PP-A:6 ?\nNEW PP-B:6 ?\nnew pp-a:6 PP-B:6\nXC-2 PP-A:2 PP-B:2\nremove 1",
+    )
+    expect answers(["list", "XC-1 PP-A:1 PP-B:1", "done"], orders: 4) == """
+      Going on with this walk: 1 matched, 0 mislabeled, 0 moved, 0 unordered; 3 missing; 0 ports in conflict.
+      #3 matched: XC-2 PP-A:2 PP-B:2 (order WO-102)
+      1 matched, 0 mislabeled, 0 moved, 0 unordered; 3 missing; 0 ports in conflict.
+      #4 matched: XC-1 PP-A:1 PP-B:1 (order WO-101)
+      missing: XC-3 PP-A:3 PP-B:3 (order WO-103)
+      missing: XC-4 PP-A:4 PP-B:4 (order WO-104)
+      2 matched, 0 mislabeled, 0 moved, 0 unordered; 2 missing; 0 ports in conflict.
+      The findings are saved in walk/findings.csv.
+      """
+  })
+}

@@ -1,6 +1,6 @@
 // Reclassifying a disputed jumper, and the question that a terminal asks first.
 import server/scenarios { read_file, start_command }
-import ../main { answers, arguments, press, with_tool }
+import ../main { answers, arguments, press, with_tool, write_cage }
 
 test "two jumpers with each other's labels can be reclassified as moved, and back" with scenarios {
   with_tool(() => {
@@ -93,5 +93,34 @@ test "a ruling can be undone once its rival is removed" with scenarios {
     press(process, "y\r", "#1 moved: X1 A:3 B:3 (order WO-1 has the ends A:1 B:1)\r\n")
     press(process, "reclassify 1\r", "Refused: #1 isn't disputed.")
     press(process, "Z A:1 B:1\r", "#3 mislabeled")
+  })
+}
+
+test "a ruling replaces an earlier one on its label, and can be undone" with scenarios {
+  with_tool(() => {
+    write_cage()
+    typed = """
+      XC-1 PP-A:2 PP-B:2
+      XC-1 PP-A:3 PP-B:3
+      reclassify 1
+      RECLASSIFY #2
+      reclassify 2
+      reclassify two
+      quit
+      """
+    expect answers(typed.lines(), exit_code: 3, orders: 4) == """
+      #1 mislabeled: XC-1 PP-A:2 PP-B:2 (order WO-102 has the label XC-2); disputed, as it has the label of order WO-101
+        To count #1 as moved, type reclassify 1.
+      #2 mislabeled: XC-1 PP-A:3 PP-B:3 (order WO-103 has the label XC-3); disputed, as it has the label of order WO-101
+        To count #2 as moved, type reclassify 2.
+      #1 moved: XC-1 PP-A:2 PP-B:2 (order WO-101 has the ends PP-A:1 PP-B:1); reclassified by the technician
+      #2 moved: XC-1 PP-A:3 PP-B:3 (order WO-101 has the ends PP-A:1 PP-B:1); reclassified by the technician
+        now #1 mislabeled: XC-1 PP-A:2 PP-B:2 (order WO-102 has the label XC-2); disputed, as it has the label of order WO-101
+        To count #1 as moved, type reclassify 1.
+      #2 mislabeled: XC-1 PP-A:3 PP-B:3 (order WO-103 has the label XC-3); disputed, as it has the label of order WO-101
+        To count #2 as moved, type reclassify 2.
+      Refused: two isn't a jumper's number.
+      The walk is paused. Run the same command to go on, and type done to end it.
+      """
   })
 }

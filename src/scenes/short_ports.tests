@@ -201,3 +201,34 @@ test "short ports work with spaces, dashes and colons in names" with scenarios {
       """
   })
 }
+
+test "a panel whose name ends in a colon comes before Tab's colon" with scenarios {
+  with_tool(() => {
+    write_file("panels.csv", "panel,port\nC,1\nC,2\nC:,1\nC:,2\nD,1\nD,2\n")
+    write_file("inventory.csv", inventory_header)
+    typed = """
+      at c:
+      X :1 ?
+      at c
+      Y :1 ?
+      Z c: :2 ?
+      Z d: :2 ?
+      Z :2 ?
+      check c::
+      check e:
+      quit
+      """
+    expect answers(typed.lines(), exit_code: 3, orders: 0) == """
+      At C:.
+      #1 untraced: X C::1 ?
+      At C.
+      #2 untraced: Y C:1 ?
+      Refused: the label ends in the panel C:; type :2 in full.
+      Refused: the label ends in the panel D; type :2 in full.
+      #3 untraced: Z C:2 ?
+      0 not seen on C:.
+      Refused: the room has no panel e.
+      The walk is paused. Run the same command to go on, and type done to end it.
+      """
+  })
+}

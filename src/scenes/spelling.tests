@@ -213,3 +213,22 @@ test "dashes for hyphens make no difference, wherever they are" (picks: [List<u8
     expect dashed_walk(picks) == dashed_walk([[], [], [], []])
   })
 }
+
+test "files that a spreadsheet exported are read, whatever their columns" with scenarios {
+  with_tool(() => {
+    write_file(
+      "panels.csv",
+      "\u{feff}Port,Type,PANEL\r\n1,LC,Rack 4\r\n2,LC,Rack 4\r\n,,\r\n1,SC,MMR\r\n2,SC,MMR\r\n",
+    )
+    header = "\u{feff}Label,Order,Note,a_panel,a_port,Note,b_panel,b_port\r\n"
+    row = "\"Up, east\u{200b}\",WO-7,\"said \"\"soon\"\"\", Rack 4 ,1,,MMR,1\r\n"
+    write_file("inventory.csv", header + row)
+    typed = "\u{feff}up,   EAST mmr:1 rack_4:1\r\u{200b} Rack_4:2 MMR:2\r\ndone\r\n"
+    expect answers([typed], orders: 1) == """
+      #1 matched: up, EAST MMR:1 Rack_4:1 (order WO-7)
+      #2 unordered: - MMR:2 Rack_4:2
+      1 matched, 0 mislabeled, 0 moved, 1 unordered; 0 missing; 0 ports in conflict.
+      The findings are saved in walk/findings.csv.
+      """
+  })
+}
