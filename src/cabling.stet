@@ -66,6 +66,7 @@ FoundEnds is Shown {
 // Labels and the names of panels and ports are compared by this key, which ignores case and takes
 // a dash or a minus sign for a hyphen.
 pub fn key_of(name: Str) -> Text {
+  if name.bytes.is_ascii() { return unicode.name_key(name) }  // This is only for speed.
   pieces = unicode.split_where(name, char => char is '\u{2010}'..='\u{2015}' | '\u{2212}')
   unicode.name_key(pieces.join("-"))
 }

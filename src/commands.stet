@@ -94,19 +94,6 @@ fn parse_jumper(words: [Str], find_ends: fn(Str, Str) -> FoundEnds fails BadEnds
   :add(Label.read(words[..at].join(" ")), ends)
 }
 
-// The name may end in the colon that Tab adds.
-pub fn find_panel(typed: Str, room: Room) -> Panel {
-  claim if succeeds {
-    (every port in result.ports { room.lists_under(typed, port) })
-      or (every port in result.ports { room.lists_under(typed.trim_suffix(":"), port) })
-  }
-
-  name = typed.trim_suffix(":")
-  room.panel(typed)
-    else room.panel(name)
-    else fail Refusal { reason: "the room has no panel {name}" }
-}
-
 // Whether a line that was refused may have been a try at naming a panel.
 pub fn may_be_meant_as_at(line: Str, room: Room) -> Bool {
   shown = visible(line)
@@ -139,7 +126,7 @@ pub spec fn may_hide_at(label: Label, inventory: Inventory) -> Bool {
 pub spec fn may_hide_panel(label: Label, line: Str, room: Room, inventory: Inventory) -> Bool {
   inventory.with_label(label) is none
     and unicode.words(label.text) is [_, .., last]
-    and (room.has_panel(last) or room.has_panel(last.trim_suffix(":")))
+    and room.panel(last) is not none
     and unicode.words(visible(line)) is [.., next, _]
     and next.starts_with(":")
     and room.find(next) is none
@@ -167,10 +154,8 @@ pub fn check_label(label: Label, line: Str, room: Room, current: Panel?, invento
     fail Refusal { reason: "the label begins with at; {advice}" }
   }
 
-  last = words[words.size - 1]
-  if (room.has_panel(last) or room.has_panel(last.trim_suffix(":")))
+  if room.panel(words[words.size - 1]) is some(panel)
       and short_first_end(line, room) is some(short) {
-    panel = find_panel(last, room)
     fail Refusal { reason: "the label ends in the panel {panel.name}; type {short} in full" }
   }
 }

@@ -25,20 +25,8 @@ test "one end is a label, a port and then a question mark" {
 test "commands are read in either case" {
   expect parse("Done ", sample_room()) == :done
   expect parse(each("remove 2", "REMOVE #2"), sample_room()) == :step(:remove(2))
+  expect parse("CHECK Rack_2-a:", sample_room()) == :check("Rack_2-a:")
   expect parse(" ", sample_room()) == :blank
-}
-
-test "a panel is named as in a port, with or without Tab's colon" {
-  room = Room.read("panel,port\nRack 2-A,1\nrack 2-a,2\nRack 2-AB,1\nRack 2-A:x,1\nC:,1\n")
-  expect parse("CHECK Rack_2-a:", room) == :check("Rack_2-a:")
-  expect find_panel(each("RACK_2-a", "rack_2\u{2013}A:"), room)
-    == Panel { name: "Rack_2-A", ports: Set.of(["Rack_2-A:1", "rack_2-a:2"]) }
-  expect find_panel(each("c:", "c::"), room).name == "C:"
-  expect find_panel(each("Rack_2", "Rack_2:"), room) fails Refusal {
-    reason: "the room has no panel Rack_2",
-  }
-
-  expect find_panel(each("Rack_2-A:1", "C", ":"), room) fails Refusal { .. }
 }
 
 test "any other line is refused" {

@@ -3,35 +3,100 @@ import unicode
 import ./cabling { Ends, FoundEnds, Port, key_of, unknown_end }
 import ./sheet { BadLine }
 
-// `panel` is the start of the port's full name, up to and including the colon.
+// A row of the panels: the panel's name as that row spells it, and the port's full name.
 data Listing { panel: Text, port: Port }
 
-// Ports are found by the `key_of` of their full names. `panel_keys` has the `key_of` of each
-// listing's `panel`.
-pub type Room { ports: Map<Text, Listing>, panel_keys: Set<Text> }
+// A full name is typed as one word, so an underscore stands for any space in it.
+fn Listing.new(panel_cell: Str, port_cell: Str) -> Listing {
+  panel = one_word(panel_cell)
+  port = "{panel}:{one_word(port_cell)}"
+  Listing { panel, port }
+}
+
+// `name` is spelled as in the panel's first row.
+pub data Panel { name: Text, ports: Set<Port> }
+
+// Ports are found by the `key_of` of their full names, and panels by that of their names.
+pub type Room { ports: Map<Text, Listing> = Map(), panels: Map<Text, Panel> = Map() }
+  claim every key, panel in @panels {
+    every port in panel.ports {
+      any listing in @ports.values() { listing.port == port and key_of(listing.panel) == key }
+    }
+  }
 
 // Reads a CSV file that has a row for each port.
 pub fn Room.read(text: Str) -> Room {
-  var ports = Map<Text, Listing>(), panel_keys = Set<Text>()
+  var room = Room {}
   sheet.each_row(text, ["panel", "port"], (line, cells) => {
-    name = full_name(cells[0], cells[1])
-    key = key_of(name)
-    if ports.has(key) { fail BadLine { line, problem: "{name} is listed twice" } }
-    panel = full_name(cells[0], "")
-    _ = panel_keys.add(key_of(panel))
-    ports[key] = Listing { panel, port: name }
+    room.add(Listing.new(cells[0], cells[1]), line)
   })
 
-  Room { ports, panel_keys }
+  room
 }
 
-// A full name is typed as one word, so an underscore stands for any space in it.
-pub fn full_name(panel: Str, port: Str) -> Text { "{one_word(panel)}:{one_word(port)}" }
+fn Room.add(edit self, take listing: Listing, line: Int) {
+  key = key_of(listing.port)
+  if @ports.has(key) {
+    fail BadLine { line, problem: "{listing.port} is listed twice" }
+  }
+
+  edit panel = @panels.get_or_insert_by(key_of(listing.panel), () => Panel {
+    name: listing.panel,
+    ports: Set(),
+  })
+
+  _ = panel.ports.add(listing.port)
+  @ports[key] = listing
+}
+
+pub fn full_name(panel: Str, port: Str) -> Port { Listing.new(panel, port).port }
 
 fn one_word(name: Str) -> Text { unicode.words(name).join("_") }
 
 // Returns the port that has this full name, whatever its case and its dashes.
 pub fn Room.find(self, name: Str) -> Port? { @ports.get(key_of(name))?.port }
+
+// A row of the panels has this port, and this panel's name, whatever its case and its dashes.
+pub spec fn Room.lists_under(self, name: Str, port: Port) -> Bool {
+  any listing in @ports.values() {
+    listing.port == port and key_of(listing.panel) == key_of(one_word(name))
+  }
+}
+
+// Tab puts a colon after a panel's name, so the name may be typed with or without one.
+fn with_tab_colon(name: Str) -> Text { "{name}:" }
+
+fn without_tab_colon(typed: Str) -> Str { typed.trim_suffix(":") }
+
+// Returns the panel that a typed word names, whatever its case and its dashes. A panel whose own
+// name ends in a colon comes first.
+pub fn Room.panel(self, typed: Str) -> read Panel? {
+  from self
+
+  // It has no port that's listed under another panel.
+  claim if result is some(panel) {
+    (every port in panel.ports { @lists_under(typed, port) })
+      or (every port in panel.ports { @lists_under(typed.trim_suffix(":"), port) })
+  }
+
+  @panels.get(key_of(one_word(typed))) else @panels.get(key_of(one_word(without_tab_colon(typed))))
+}
+
+pub data NoSuchPanel { typed: Text }
+
+pub fn NoSuchPanel.message(self) -> Text { "the room has no panel {without_tab_colon(@typed)}" }
+
+pub fn Room.find_panel(self, typed: Str) -> read Panel {
+  from self
+
+  @panel(typed) else fail NoSuchPanel { typed }
+}
+
+// Whether the text ends in a word that `panel` would find. That needn't follow a space.
+pub fn Room.has_panel_at_end_of(self, text: Str) -> Bool {
+  typed = key_of(one_word(text))
+  @panels.any((key, _) => typed.ends_with(key) or without_tab_colon(typed).ends_with(key))
+}
 
 // Returns the ports whose names begin like this. If there's a choice, a panel that isn't typed in
 // full yet stands for its ports.
@@ -40,9 +105,14 @@ pub fn Room.completions(self, typed: Str) -> List<Text> {
   var choices = Map<Text, Text>(), ports = List<Text>()
   for key, listing in @ports {
     if key.starts_with(prefix) {
-      is_panel_typed = prefix.starts_with(key_of(listing.panel))
-      choice = if is_panel_typed { listing.port } else { listing.panel }
-      _ = choices.get_or_insert(key_of(choice), choice)
+      panel = with_tab_colon(listing.panel)
+      panel_key = key_of(panel)
+      if prefix.starts_with(panel_key) {
+        _ = choices.get_or_insert(key, listing.port)
+      } else {
+        _ = choices.get_or_insert(panel_key, panel)
+      }
+
       ports.push(listing.port)
     }
   }
@@ -53,51 +123,12 @@ pub fn Room.completions(self, typed: Str) -> List<Text> {
 // Returns the panels whose names begin like this, each with its colon.
 pub fn Room.panel_completions(self, typed: Str) -> List<Text> {
   prefix = key_of(typed)
-  var choices = Map<Text, Text>()
-  for _, listing in @ports {
-    key = key_of(listing.panel)
-    if key.starts_with(prefix) { _ = choices.get_or_insert(key, listing.panel) }
-  }
-
-  choices.values()
+  @panels.filter_map((key, panel) => {
+    if with_tab_colon(key).starts_with(prefix) { with_tab_colon(panel.name) } else { none }
+  })
 }
-
-// `name` is spelled as in the panel's first row, and has no colon added.
-pub data Panel { name: Text, ports: Set<Port> }
 
 fn Panel.spelled_out(self, short: Str) -> Text { "{@name}{short}" }
-
-// A row of the panels has this port, and this panel's name, whatever its case and its dashes.
-pub spec fn Room.lists_under(self, name: Str, port: Port) -> Bool {
-  any listing in @ports.values() {
-    listing.port == port and key_of(listing.panel) == key_of(full_name(name, ""))
-  }
-}
-
-// Returns the panel that has this name, whatever its case and its dashes.
-pub fn Room.panel(self, name: Str) -> Panel? {
-  // It has no port that's listed under another panel.
-  claim if result is some(panel) {
-    every port in panel.ports { @lists_under(name, port) }
-  }
-
-  key = key_of(full_name(name, ""))
-  listings = @ports.values().filter(listing => key_of(listing.panel) == key)
-  Panel {
-    name: (try listings.first()).panel.trim_suffix(":"),
-    ports: Set.of(listings.map(listing => listing.port)),
-  }
-}
-
-// Whether `panel` would find this name, which it takes much longer to say.
-pub fn Room.has_panel(self, name: Str) -> Bool { @panel_keys.has(key_of(full_name(name, ""))) }
-
-// Whether the text ends in a panel's name, with or without a colon. The name needn't begin a word.
-pub fn Room.has_panel_at_end_of(self, text: Str) -> Bool {
-  key = key_of(one_word(text))
-  with_colon = "{key}:"
-  @panel_keys.any(panel => key.ends_with(panel) or with_colon.ends_with(panel))
-}
 
 // The word is this port's full name. Or else it's nobody's, and is the short name of this port, on
 // the current panel.
@@ -132,7 +163,7 @@ pub fn Room.short_completions(self, typed: Str, current: Panel?) -> List<Text> {
   var choices = List<Text>()
   for _, listing in @ports {
     if not panel.ports.has(listing.port) { continue }
-    short = ":{listing.port.trim_prefix(listing.panel)}"
+    short = listing.port.trim_prefix(listing.panel)
     if key_of(short).starts_with(prefix) and @find(short) is none { choices.push(short) }
   }
 

@@ -25,6 +25,16 @@ test "a mistake is reported with its line" {
   expect Room.read("panel,port\nA,1\nA\n") fails BadLine { line: 3, .. }
 }
 
+test "a panel is named as in a port, with or without Tab's colon" {
+  room = Room.read("panel,port\nRack 2-A,1\nrack 2-a,2\nRack 2-AB,1\nRack 2-A:x,1\nC:,1\n")
+  expect room.find_panel(each("RACK_2-a", "rack_2\u{2013}A:"))
+    == Panel { name: "Rack_2-A", ports: Set.of(["Rack_2-A:1", "rack_2-a:2"]) }
+  expect room.find_panel(each("c:", "c::")).name == "C:"
+  expect room.find_panel(each("Rack_2", "Rack_2:")) fails NoSuchPanel(unknown)
+    and unknown.message() == "the room has no panel Rack_2"
+  expect room.find_panel(each("Rack_2-A:1", "C", ":")) fails NoSuchPanel { .. }
+}
+
 test "completion offers the panels, and then one panel's ports" {
   room = Room.read("panel,port\nPP-A,1\nPP-A,2\nPP-A,10\nPP-B,1\nSW,Gi1\n")
   expect room.completions("") == ["PP-A:", "PP-B:", "SW:"]
@@ -79,7 +89,7 @@ test "in any room, a short name and Tab reach just the current panel's ports" (
 ) {
   room = crowded_room(ports)
   for (panel_name, _) in ports {
-    current = room.panel(tiny_text(panel_name))
+    current: Panel? = room.panels.get(key_of(tiny_text(panel_name)))
     offered = room.short_completions(":", current)
     for (_, port_name) in ports {
       short = ":{tiny_text(port_name)}"
@@ -90,7 +100,7 @@ test "in any room, a short name and Tab reach just the current panel's ports" (
       }
 
       listing = room.ports.get(key_of(tiny_text(panel_name) + short))
-      is_own = listing is some(row) and key_of(row.panel) == key_of("{tiny_text(panel_name)}:")
+      is_own = listing is some(row) and key_of(row.panel) == key_of(tiny_text(panel_name))
       expect room.find_at(short, current) == if is_own { listing?.port } else { none }
       expect offered.any(each => key_of(each) == key_of(short)) == is_own
     }
@@ -119,14 +129,21 @@ test "other marks aren't taken for a hyphen" {
   expect room.find("P{each("_", "--", "\u{200f}", "\u{2016}", "\u{2211}", "\u{2213}")}A:1") is none
 }
 
-test "in any room, a name is a panel's just if that panel can be found" (
+fn rows_under(name: Str, room: Room) -> List<Listing> {
+  room.ports.values().filter(row => key_of(row.panel) == key_of(name))
+}
+
+test "in any room, a name finds a panel just if a row has it, and then has all of its ports" (
   ports: List<(TinyName, TinyName)>,
   other: TinyName,
 ) {
   room = crowded_room(ports)
   for name in ports.map(port => tiny_text(port.0)) + [tiny_text(other)] {
-    expect room.has_panel(name) == (room.panel(name) is not none)
-    if room.has_panel(name) {
+    rows = rows_under(name, room)
+    meant = if rows.is_empty() { rows_under(name.trim_suffix(":"), room) } else { rows }
+    expect room.panel(name)?.name == meant.first()?.panel
+    if room.panel(name) is some(panel) { expect panel.ports == Set.of(meant.map(row => row.port)) }
+    if not rows.is_empty() {
       expect room.has_panel_at_end_of("at{name}") and room.has_panel_at_end_of("at{name}:")
     }
   }

@@ -8,7 +8,7 @@ import ./commands { Command, Refusal }
 import ./findings
 import ./keyboard { Keyboard }
 import ./report
-import ./room { Panel, Room }
+import ./room { NoSuchPanel, Panel, Room }
 import ./walk { Jumper, NoSuchJumper, Step, is_step }
 import ./walk_folder { WalkFolder, adds_line }
 
@@ -79,6 +79,7 @@ fn Session.answer(edit self, line: [u8]) -> Ending? {
     reason = match e {
       Refusal(refusal) => refusal.reason
       NoSuchJumper(unknown) => unknown.message()
+      NoSuchPanel(unknown) => unknown.message()
       else => fail e
     }
 
@@ -128,7 +129,9 @@ fn Session.respond(edit self, line: [u8]) -> Ending? {
     if command is :at(name) {
       identical(@audit, old @audit)
         and WalkFolder.save_step never called
-        and if succeeds { identical(@panel, some(commands.find_panel(name, @room))) }
+        and if succeeds {
+          @room.panel(name) is some(named) and identical(@panel, some(named))
+        }
     }
   }
 
@@ -149,13 +152,13 @@ fn Session.respond(edit self, line: [u8]) -> Ending? {
     :step(:add(some(label), :one(port))) => @take_end(label, port)
     :step(step) => @take_step(step)
     :at(name) => {
-      panel = commands.find_panel(name, @room)
+      panel = @room.find_panel(name)
       say(["At {panel.name}."])
       @panel = panel
     }
     :list => say(report.found_lines(@audit) + [report.totals(@audit)])
     :missing => say(report.missing_lines(@audit) + [report.totals(@audit)])
-    :check(name) => say(report.unseen_lines(@audit, commands.find_panel(name, @room)))
+    :check(name) => say(report.unseen_lines(@audit, @room.find_panel(name)))
     :help => Console.print(commands.help)
     :blank => {}
     :quit => return :paused
