@@ -1,8 +1,8 @@
 // Compares an audit with the slow model.
-import ./commands
 import ./conflicts { conflicts_in }
 import ./model { Action, Model, Order, three_orders }
 import ./samples { sample_room, step_of }
+import ./steps
 
 fn audit_for(expected: Model, take found: Walk) -> Audit {
   Audit.new(Inventory.read(expected.inventory_csv(), sample_room()), found)
@@ -50,11 +50,11 @@ test "an audit agrees with the model after each step, and when it's resumed" (
   for action in actions {
     step = step_of(expected.act(action)?.saved else continue)
     _ = audit.apply(step)
-    saved.add("{commands.line_for(step)}\n")
+    saved.add("{steps.line_for(step)}\n")
     expect real_findings(audit) == model_findings(expected)
   }
 
-  resumed = audit_for(expected, commands.replay(saved, sample_room()))
+  resumed = audit_for(expected, steps.replay(saved, sample_room()))
   expect real_findings(resumed) == model_findings(expected)
 }
 

@@ -4,12 +4,12 @@ import io
 import screen_io
 import system
 import ./audit { Audit }
-import ./commands
 import ./inventory { Inventory }
 import ./report
 import ./room { Room }
 import ./session { Session }
 import ./sheet { BadLine }
+import ./steps
 import ./walk_folder { Unusable, WalkFolder }
 
 // Audits the jumpers in a cage against its patch inventory.
@@ -55,7 +55,7 @@ fn run(options: Options) -> u8 {
   room = load(options.panels.path(), text => Room.read(text))
   ordered = load(options.inventory.path(), text => Inventory.read(text, room))
   folder = WalkFolder.open(options.walk.path(), [options.panels.path(), options.inventory.path()])
-  so_far = in_file(folder.steps_path(), () => commands.replay(folder.steps, room))
+  so_far = in_file(folder.steps_path(), () => steps.replay(folder.steps, room))
   var conversation = Session.new(room, Audit.new(ordered, so_far), folder)
   is_paused = conversation.run() is :paused
 

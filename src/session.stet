@@ -7,8 +7,10 @@ import ./cabling { Label, Port }
 import ./commands { Command, Refusal }
 import ./findings
 import ./keyboard { Keyboard }
+import ./labels
 import ./report
 import ./room { NoSuchPanel, Panel, Room }
+import ./steps
 import ./walk { Jumper, NoSuchJumper, Step, is_step }
 import ./walk_folder { WalkFolder, adds_line }
 
@@ -119,7 +121,7 @@ fn Session.respond(edit self, line: [u8]) -> Ending? {
   // No end is put on the current panel, or answered for, if the word before it names a panel.
   claim every commands.parse(read_line, _, _) returned command {
     if command is :step(:add(some(label), _))
-        and commands.may_hide_panel(label, read_line, old @room, old @audit.inventory) {
+        and labels.may_hide_panel(label, read_line, old @room, old @audit.inventory) {
       fails and Session.take_step never called and say never called
     }
   }
@@ -144,7 +146,7 @@ fn Session.respond(edit self, line: [u8]) -> Ending? {
   text = line.utf8() else fail Refusal { reason: "the line isn't UTF-8" }
   command = commands.parse(text, @room, @panel)
   if command is :step(:add(some(label), _)) {
-    commands.check_label(label, text, @room, @panel, @audit.inventory)
+    labels.check(label, text, @room, @panel, @audit.inventory)
   }
 
   match command {
@@ -212,8 +214,8 @@ fn Session.reclassify(edit self, number: Int) {
 
 // No jumper is saved, or answered for, with another or an `at` in its label.
 spec fn Session.is_fit_to_record(self, label: Label) -> Bool {
-  not commands.may_hide_jumper(label, @room, @panel, @audit.inventory)
-    and not commands.may_hide_at(label, @audit.inventory)
+  not labels.may_hide_jumper(label, @room, @panel, @audit.inventory)
+    and not labels.may_hide_at(label, @audit.inventory)
 }
 
 // An end that completes a jumper is taken, and saved, as a step with both ends. So the jumper stays
@@ -245,12 +247,10 @@ fn Session.take_step(edit self, step: Step) {
   proved require if step is :add(some(label), _) { @is_fit_to_record(label) }
 
   // The technician gets an answer only once the step is saved.
-  claim before say(_) {
-    WalkFolder.save_step(line: commands.line_for(step)) returned _
-  }
+  claim before say(_) { WalkFolder.save_step(line: steps.line_for(step)) returned _ }
 
   claim if succeeds {
-    adds_line(old @folder.steps, @folder.steps, commands.line_for(step))
+    adds_line(old @folder.steps, @folder.steps, steps.line_for(step))
   }
 
   // The answer is about this step, and about the walk as it is afterward.
@@ -263,7 +263,7 @@ fn Session.take_step(edit self, step: Step) {
   }
 
   change = @audit.apply(step)
-  @folder.save_step(commands.line_for(step))
+  @folder.save_step(steps.line_for(step))
   say(report.change_lines(@audit, change))
 }
 

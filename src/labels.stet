@@ -1,0 +1,74 @@
+// Refuses a label that may really be part of another line, or part of a port.
+import unicode
+import ./cabling { Label }
+import ./commands { Refusal }
+import ./inventory { Inventory }
+import ./room { Panel, Room }
+import ./sheet { visible }
+
+// The label has a port after its first word, full or short, and isn't a record's. So it may be a
+// whole jumper that ran into the next one's label.
+pub spec fn may_hide_jumper(
+  label: Label,
+  room: Room,
+  current: Panel?,
+  inventory: Inventory,
+) -> Bool {
+  inventory.with_label(label) is none and any index, word in unicode.words(label.text) {
+    index > 0 and room.find_at(word, current) is not none
+  }
+}
+
+// The label has several words, of which the first is `at`, and isn't a record's. So it may be an
+// `at` that ran into the next jumper's label.
+pub spec fn may_hide_at(label: Label, inventory: Inventory) -> Bool {
+  inventory.with_label(label) is none
+    and unicode.words(label.text) is [first, _, ..]
+    and first.lower_ascii() == "at"
+}
+
+// The label has several words, of which the last is a panel's name, and isn't a record's. The next
+// word of its line is a short port. So the two may be one port, with a space before its colon.
+pub spec fn may_hide_panel(label: Label, line: Str, room: Room, inventory: Inventory) -> Bool {
+  inventory.with_label(label) is none
+    and unicode.words(label.text) is [_, .., last]
+    and room.panel(last) is not none
+    and unicode.words(visible(line)) is [.., next, _]
+    and next.starts_with(":")
+    and room.find(next) is none
+}
+
+// `line` is the one that the label was read from. This is for new lines alone, so that saved steps
+// open whatever the files now say of their labels.
+pub fn check(label: Label, line: Str, room: Room, current: Panel?, inventory: Inventory) {
+  claim fails
+    == (may_hide_jumper(label, room, current, inventory)
+      or may_hide_at(label, inventory)
+      or may_hide_panel(label, line, room, inventory))
+
+  words = unicode.words(label.text)
+  if words.size < 2 or inventory.with_label(label) is not none { return }
+  for index, word in words {
+    if index > 0 and room.find_at(word, current) is some(port) {
+      advice = "type one jumper on a line, or join the label's words with _"
+      fail Refusal { reason: "the label has the port {port} in it; {advice}" }
+    }
+  }
+
+  if words[0].lower_ascii() == "at" {
+    advice = "type at PANEL on a line of its own, or join the label's words with _"
+    fail Refusal { reason: "the label begins with at; {advice}" }
+  }
+
+  if room.panel(words[words.size - 1]) is some(panel)
+      and short_first_end(line, room) is some(short) {
+    fail Refusal { reason: "the label ends in the panel {panel.name}; type {short} in full" }
+  }
+}
+
+// Returns the first end on a jumper's line, as it was typed, if it's a short port.
+fn short_first_end(line: Str, room: Room) -> Text? {
+  shown = visible(line)
+  [.., first, _] = unicode.words(shown) else return none
+  if first.starts_with(":") and room.find(first) is none { first } else { none }
+}
