@@ -1,6 +1,6 @@
 // The lines that a technician can type.
 import unicode
-import ./cabling { FoundEnds, Label, Port }
+import ./cabling { FoundEnds, Label, Port, unknown_end }
 import ./room { BadEnds, Panel, Room }
 import ./sheet { visible }
 import ./walk { Step }
@@ -52,13 +52,11 @@ pub fn parse(line: Str, room: Room, current: Panel? = none) -> Command {
     }
   }
 
-  parse_with(line, (one, other) => room.found_ends(one, other, current) catch e {
-    fail e.as_typed_at(current)
-  })
+  parse_with(line, (one, other) => room.typed_ends(one, other, current))
 }
 
 // A jumper takes at least three words and a command fewer, so any word can be a label.
-pub fn parse_with(line: Str, find_ends: fn(Str, Str) -> FoundEnds fails BadEnds) -> Command {
+pub fn parse_with(line: Str, find_ends: fn(Str, Str?) -> FoundEnds fails BadEnds) -> Command {
   shown = visible(line)
   words = unicode.words(shown)
   if words.size >= 3 { return :step(parse_jumper(words, find_ends)) }
@@ -85,12 +83,13 @@ fn parse_number(word: Str) -> Int {
 }
 
 // The last two words are the ends, and all before them is the label.
-fn parse_jumper(words: [Str], find_ends: fn(Str, Str) -> FoundEnds fails BadEnds) -> Step {
+fn parse_jumper(words: [Str], find_ends: fn(Str, Str?) -> FoundEnds fails BadEnds) -> Step {
   require words.size >= 2
 
-  at = words.size - 2
-  ends = find_ends(words[at], words[at + 1]) catch e { fail Refusal { reason: e.message() } }
-  :add(Label.read(words[..at].join(" ")), ends)
+  (one, last) = (words[words.size - 2], words[words.size - 1])
+  other: Str? = if last == unknown_end { none } else { last }
+  ends = find_ends(one, other) catch e { fail Refusal { reason: e.message() } }
+  :add(Label.read(words[..words.size - 2].join(" ")), ends)
 }
 
 // Whether a line that was refused may have been a try at naming a panel.

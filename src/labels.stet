@@ -1,6 +1,6 @@
 // Refuses a label that may really be part of another line, or part of a port.
 import unicode
-import ./cabling { Label }
+import ./cabling { Label, Port }
 import ./commands { Refusal }
 import ./inventory { Inventory }
 import ./room { Panel, Room }
@@ -15,7 +15,7 @@ pub spec fn may_hide_jumper(
   inventory: Inventory,
 ) -> Bool {
   inventory.with_label(label) is none and any index, word in unicode.words(label.text) {
-    index > 0 and room.find_at(word, current) is not none
+    index > 0 and any port: Port { room.means(word, current, port) }
   }
 }
 
@@ -48,11 +48,10 @@ pub fn check(label: Label, line: Str, room: Room, current: Panel?, inventory: In
 
   words = unicode.words(label.text)
   if words.size < 2 or inventory.with_label(label) is not none { return }
-  for index, word in words {
-    if index > 0 and room.find_at(word, current) is some(port) {
-      advice = "type one jumper on a line, or join the label's words with _"
-      fail Refusal { reason: "the label has the port {port} in it; {advice}" }
-    }
+  for word in words[1..] {
+    port = room.typed_port(word, current) catch _ { continue }
+    advice = "type one jumper on a line, or join the label's words with _"
+    fail Refusal { reason: "the label has the port {port} in it; {advice}" }
   }
 
   if words[0].lower_ascii() == "at" {
@@ -70,5 +69,5 @@ pub fn check(label: Label, line: Str, room: Room, current: Panel?, inventory: In
 fn short_first_end(line: Str, room: Room) -> Text? {
   shown = visible(line)
   [.., first, _] = unicode.words(shown) else return none
-  if first.starts_with(":") and room.find(first) is none { first } else { none }
+  if room.is_short(first) { first } else { none }
 }

@@ -1,6 +1,6 @@
 // The room's panels and their ports.
 import unicode
-import ./cabling { Ends, FoundEnds, Port, key_of, unknown_end }
+import ./cabling { Ends, FoundEnds, Port, key_of }
 import ./sheet { BadLine }
 
 // A row of the panels: the panel's name as that row spells it, and the port's full name.
@@ -128,7 +128,54 @@ pub fn Room.panel_completions(self, typed: Str) -> List<Text> {
   })
 }
 
-fn Panel.spelled_out(self, short: Str) -> Text { "{@name}{short}" }
+// Returns the current panel's ports, in their short form, that begin like this. One that would be
+// read as another port's full name is left out.
+pub fn Room.short_completions(self, typed: Str, current: Panel?) -> List<Text> {
+  panel = current else return []
+  if not typed.starts_with(":") { return [] }
+  prefix = key_of(typed)
+  var choices = List<Text>()
+  for _, listing in @ports {
+    if not panel.ports.has(listing.port) { continue }
+    short = listing.port.trim_prefix(listing.panel)
+    if key_of(short).starts_with(prefix) and @is_short(short) { choices.push(short) }
+  }
+
+  choices
+}
+
+pub type BadEnds = unknown_port(Text) | no_panel(short: Text) | same_port(Port)
+
+pub fn BadEnds.message(self) -> Text {
+  match self {
+    :unknown_port(name) => "the room has no port {name}"
+    :no_panel(short) => "type at PANEL before {short}"
+    :same_port(port) => "both ends are {port}"
+  }
+}
+
+pub fn Room.port(self, name: Str) -> Port { @find(name) else fail BadEnds.unknown_port(name) }
+
+fn ends_between(first: Port, second: Port) -> Ends {
+  Ends.between(first, second) else fail BadEnds.same_port(first)
+}
+
+// Returns the ends that have these full names. A file has no short ports.
+pub fn Room.ends(self, one: Str, other: Str) -> Ends {
+  // Any two different ports of the room are accepted, and they are the ends.
+  claim if @find(one) is some(one_port)
+      and @find(other) is some(other_port)
+      and one_port != other_port {
+    succeeds and result.has(one_port) and result.has(other_port)
+  } else {
+    fails
+  }
+
+  ends_between(@port(one), @port(other))
+}
+
+// Whether a typed word stands for a port of the current panel, and isn't any port's full name.
+pub fn Room.is_short(self, word: Str) -> Bool { word.starts_with(":") and @find(word) is none }
 
 // The word is this port's full name. Or else it's nobody's, and is the short name of this port, on
 // the current panel.
@@ -142,76 +189,42 @@ pub spec fn Room.means(self, word: Str, current: Panel?, port: Port) -> Bool {
 
 // Returns the port that a typed word names. That's its full name, or else a colon and the name of
 // one of the current panel's ports.
-pub fn Room.find_at(self, word: Str, current: Panel?) -> Port? {
-  claim every port: Port { (result == port) == @means(word, current, port) }
+pub fn Room.typed_port(self, word: Str, current: Panel?) -> Port {
+  claim every port: Port { (succeeds and result == port) == @means(word, current, port) }
 
-  if @find(word) is some(port) { return port }
-  if not word.starts_with(":") { return none }
-  panel = try current
-  port = try @find(panel.spelled_out(word))
+  if not @is_short(word) { return @port(word) }
+  panel = current else fail BadEnds.no_panel(word)
+  name = "{panel.name}{word}"
+  port = @port(name)
 
   // Names may have colons in them, so PP and :2:1 could spell a port of the panel PP:2.
-  if panel.ports.has(port) { port } else { none }
+  if not panel.ports.has(port) { fail BadEnds.unknown_port(name) }
+  port
 }
 
-// Returns the current panel's ports, in their short form, that begin like this. One that would be
-// read as another port's full name is left out.
-pub fn Room.short_completions(self, typed: Str, current: Panel?) -> List<Text> {
-  panel = current else return []
-  if not typed.starts_with(":") { return [] }
-  prefix = key_of(typed)
-  var choices = List<Text>()
-  for _, listing in @ports {
-    if not panel.ports.has(listing.port) { continue }
-    short = listing.port.trim_prefix(listing.panel)
-    if key_of(short).starts_with(prefix) and @find(short) is none { choices.push(short) }
-  }
-
-  choices
-}
-
-pub type BadEnds = unknown_port(Text) | no_panel(short: Text) | same_port(Port)
-
-// Says what's wrong with ends that the technician typed, where an unknown name may be a short one.
-pub fn BadEnds.as_typed_at(self, current: Panel?) -> BadEnds {
-  if self is :unknown_port(word) and word.starts_with(":") {
-    if current is some(panel) { :unknown_port(panel.spelled_out(word)) } else { :no_panel(word) }
-  } else {
-    self
-  }
-}
-
-pub fn BadEnds.message(self) -> Text {
-  match self {
-    :unknown_port(name) => "the room has no port {name}"
-    :no_panel(short) => "type at PANEL before {short}"
-    :same_port(port) => "both ends are {port}"
-  }
-}
-
-// Returns the ends that have these names, which are full ones unless there's a current panel.
-pub fn Room.ends(self, one: Str, other: Str, current: Panel? = none) -> Ends {
-  // Any two different ports of the room are accepted, and they are the ends.
-  claim if @find_at(one, current) is some(one_port)
-      and @find_at(other, current) is some(other_port)
+// Returns the ends that typed words name. `other` is none if that end hasn't been traced.
+pub fn Room.typed_ends(self, one: Str, other: Str?, current: Panel?) -> FoundEnds {
+  // Any port of the room is accepted, and any two different ones, and they are the ends.
+  claim if @typed_port(one, current) returns one_port and other is none {
+    succeeds and result == :one(one_port)
+  } else if @typed_port(one, current) returns one_port
+      and other is some(word)
+      and @typed_port(word, current) returns other_port
       and one_port != other_port {
-    succeeds and result.has(one_port) and result.has(other_port)
+    succeeds and result is :both(ends) and ends.has(one_port) and ends.has(other_port)
   } else {
     fails
   }
 
-  first = @find_at(one, current) else fail BadEnds.unknown_port(one)
-  second = @find_at(other, current) else fail BadEnds.unknown_port(other)
-  Ends.between(first, second) else fail BadEnds.same_port(first)
-}
-
-// Returns the ends that a jumper's last two words name, of which the second may be unknown.
-pub fn Room.found_ends(self, one: Str, other: Str, current: Panel? = none) -> FoundEnds {
-  if other != unknown_end { return :both(@ends(one, other, current)) }
-  :one(@find_at(one, current) else fail BadEnds.unknown_port(one))
+  first = @typed_port(one, current)
+  second = @typed_port(other else return :one(first), current)
+  :both(ends_between(first, second))
 }
 
 // Two names that are accepted in one order are accepted in the other, as the same ends.
 pub proof fn either_name_may_come_first(room: Room, one: Str, other: Str, current: Panel?) {
-  claim if room.ends(one, other, current) returns ends { room.ends(other, one, current) == ends }
+  claim if room.ends(one, other) returns ends { room.ends(other, one) == ends }
+  claim if room.typed_ends(one, other, current) returns ends {
+    room.typed_ends(other, one, current) == ends
+  }
 }

@@ -94,14 +94,19 @@ test "in any room, a short name and Tab reach just the current panel's ports" (
     for (_, port_name) in ports {
       short = ":{tiny_text(port_name)}"
       if room.find(short) is some(port) {
-        expect room.find_at(short, current) == port
+        expect room.typed_port(short, current) == port
         expect not offered.any(each => key_of(each) == key_of(short))
         continue
       }
 
       listing = room.ports.get(key_of(tiny_text(panel_name) + short))
       is_own = listing is some(row) and key_of(row.panel) == key_of(tiny_text(panel_name))
-      expect room.find_at(short, current) == if is_own { listing?.port } else { none }
+      if is_own {
+        expect room.typed_port(short, current) == listing?.port
+      } else {
+        expect room.typed_port(short, current) fails BadEnds.unknown_port(_)
+      }
+
       expect offered.any(each => key_of(each) == key_of(short)) == is_own
     }
   }

@@ -1,5 +1,5 @@
 // The lines of steps.txt: writing one for a step, and reading them back as a walk.
-import ./cabling { Ends, FoundEnds, key_of, label_text, unknown_end }
+import ./cabling { Ends, FoundEnds, key_of, label_text }
 import ./commands { Refusal, parse_with }
 import ./room { BadEnds, Room }
 import ./sheet { BadLine }
@@ -14,11 +14,15 @@ pub fn line_for(step: Step) -> Text {
   }
 }
 
+fn saved_ends(one: Str, other: Str?, room: Room) -> FoundEnds {
+  :both(room.ends(one, other else return :one(room.port(one))))
+}
+
 // Stands in for ends that the room no longer has. A lost port goes by its key, so that the lines
 // which name it still meet at one jumper, and later jumpers keep their numbers.
-fn lost_ends(one: Str, other: Str, room: Room) -> FoundEnds? {
+fn lost_ends(one: Str, traced: Str?, room: Room) -> FoundEnds? {
   first = room.find(one) else key_of(one)
-  if other == unknown_end { return :one(first) }
+  other = traced else return :one(first)
   second = room.find(other) else key_of(other)
   :both(try (Ends.between(first, second) else Ends.between(one, other)))
 }
@@ -44,7 +48,7 @@ pub fn replay(text: Str, room: Room) -> Walk {
   for index, line in text.replace("\r\n", "\n").split_in(ascii_set("\r\n")) {
     {
       var problem: BadStep? = none
-      command = parse_with(line, (one, other) => room.found_ends(one, other) catch e {
+      command = parse_with(line, (one, other) => saved_ends(one, other, room) catch e {
         problem = BadStep { line: index + 1, ends: e }
         lost_ends(one, other, room) else fail e
       })
