@@ -1,12 +1,16 @@
 // The lines that a technician can type.
 import unicode
-import ./cabling { FoundEnds, Label, Port, unknown_end }
-import ./room { BadEnds, Panel, Room }
+import ./cabling { Label, unknown_end }
+import ./room { Room }
 import ./sheet { visible }
-import ./walk { Step }
+
+// The ends are the words that were typed for them, and `other` is none if it hasn't been traced.
+pub data TypedJumper { label: Label?, one: Text, other: Text? }
 
 pub type Command =
-  | step(Step)
+  | jumper(TypedJumper)
+  | remove(number: Int)
+  | reclassify(number: Int)
   | at(panel: Text)
   | list
   | missing
@@ -42,29 +46,23 @@ pub const help = """
   Until then it can only get a record that no whole jumper has, which then isn't missing.
   """
 
-pub fn parse(line: Str, room: Room, current: Panel? = none) -> Command {
-  // Each end is the port that one of the last two words means at the current panel.
-  claim if succeeds and result is :step(:add(_, ends)) {
-    every port: Port {
-      if ends.has(port) {
-        any word in unicode.words(visible(line)).last_items(2) { room.means(word, current, port) }
-      }
-    }
+// A jumper takes at least three words and a command fewer, so any word can be a label.
+pub fn parse(line: Str) -> Command {
+  // A jumper's ends are the line's last two words.
+  claim if succeeds and result is :jumper(typed) {
+    unicode.words(visible(line)) is [.., one, other]
+      and typed.one == one
+      and typed.other == if other == "?" { none } else { some(other) }
   }
 
-  parse_with(line, (one, other) => room.typed_ends(one, other, current))
-}
-
-// A jumper takes at least three words and a command fewer, so any word can be a label.
-pub fn parse_with(line: Str, find_ends: fn(Str, Str?) -> FoundEnds fails BadEnds) -> Command {
   shown = visible(line)
   words = unicode.words(shown)
-  if words.size >= 3 { return :step(parse_jumper(words, find_ends)) }
+  if words.size >= 3 { return :jumper(parse_jumper(words)) }
   lowered = shown.lower_ascii()
   match unicode.words(lowered) {
     [] => :blank
-    ["remove", number] => :step(:remove(parse_number(number)))
-    ["reclassify", number] => :step(:reclassify(parse_number(number)))
+    ["remove", number] => :remove(parse_number(number))
+    ["reclassify", number] => :reclassify(parse_number(number))
     ["at", _] => :at(words[1])
     ["list"] => :list
     ["missing"] => :missing
@@ -73,7 +71,7 @@ pub fn parse_with(line: Str, find_ends: fn(Str, Str?) -> FoundEnds fails BadEnds
     ["done"] => :done
     ["quit"] => :quit
     // A label with nothing in it that can be seen is no label.
-    [_, _] if unicode.words(line).size >= 3 => :step(parse_jumper(words, find_ends))
+    [_, _] if unicode.words(line).size >= 3 => :jumper(parse_jumper(words))
     else => fail Refusal { reason: "type LABEL PANEL:PORT PANEL:PORT, or help" }
   }
 }
@@ -83,13 +81,16 @@ fn parse_number(word: Str) -> Int {
 }
 
 // The last two words are the ends, and all before them is the label.
-fn parse_jumper(words: [Str], find_ends: fn(Str, Str?) -> FoundEnds fails BadEnds) -> Step {
+fn parse_jumper(words: [Str]) -> TypedJumper {
   require words.size >= 2
 
-  (one, last) = (words[words.size - 2], words[words.size - 1])
-  other: Str? = if last == unknown_end { none } else { last }
-  ends = find_ends(one, other) catch e { fail Refusal { reason: e.message() } }
-  :add(Label.read(words[..words.size - 2].join(" ")), ends)
+  label_size = words.size - 2
+  last = words[label_size + 1]
+  TypedJumper {
+    label: Label.read(words[..label_size].join(" ")),
+    one: words[label_size],
+    other: if last == unknown_end { none } else { last },
+  }
 }
 
 // Whether a line that was refused may have been a try at naming a panel.

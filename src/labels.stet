@@ -1,19 +1,13 @@
 // Refuses a label that may really be part of another line, or part of a port.
 import unicode
 import ./cabling { Label, Port }
-import ./commands { Refusal }
+import ./commands { Refusal, TypedJumper }
 import ./inventory { Inventory }
 import ./room { Panel, Room }
-import ./sheet { visible }
 
 // The label has a port after its first word, full or short, and isn't a record's. So it may be a
 // whole jumper that ran into the next one's label.
-pub spec fn may_hide_jumper(
-  label: Label,
-  room: Room,
-  current: Panel?,
-  inventory: Inventory,
-) -> Bool {
+spec fn may_hide_jumper(label: Label, room: Room, current: Panel?, inventory: Inventory) -> Bool {
   inventory.with_label(label) is none and any index, word in unicode.words(label.text) {
     index > 0 and any port: Port { room.means(word, current, port) }
   }
@@ -21,7 +15,7 @@ pub spec fn may_hide_jumper(
 
 // The label has several words, of which the first is `at`, and isn't a record's. So it may be an
 // `at` that ran into the next jumper's label.
-pub spec fn may_hide_at(label: Label, inventory: Inventory) -> Bool {
+spec fn may_hide_at(label: Label, inventory: Inventory) -> Bool {
   inventory.with_label(label) is none
     and unicode.words(label.text) is [first, _, ..]
     and first.lower_ascii() == "at"
@@ -29,23 +23,31 @@ pub spec fn may_hide_at(label: Label, inventory: Inventory) -> Bool {
 
 // The label has several words, of which the last is a panel's name, and isn't a record's. The next
 // word of its line is a short port. So the two may be one port, with a space before its colon.
-pub spec fn may_hide_panel(label: Label, line: Str, room: Room, inventory: Inventory) -> Bool {
+spec fn may_hide_panel(label: Label, next: Str, room: Room, inventory: Inventory) -> Bool {
   inventory.with_label(label) is none
     and unicode.words(label.text) is [_, .., last]
     and room.panel(last) is not none
-    and unicode.words(visible(line)) is [.., next, _]
     and next.starts_with(":")
     and room.find(next) is none
 }
 
-// `line` is the one that the label was read from. This is for new lines alone, so that saved steps
-// open whatever the files now say of their labels.
-pub fn check(label: Label, line: Str, room: Room, current: Panel?, inventory: Inventory) {
-  claim fails
-    == (may_hide_jumper(label, room, current, inventory)
+pub spec fn may_mislead(
+  typed: TypedJumper,
+  room: Room,
+  current: Panel?,
+  inventory: Inventory,
+) -> Bool {
+  typed.label is some(label)
+    and (may_hide_jumper(label, room, current, inventory)
       or may_hide_at(label, inventory)
-      or may_hide_panel(label, line, room, inventory))
+      or may_hide_panel(label, typed.one, room, inventory))
+}
 
+// This is for new lines alone, so that saved steps open whatever the files now say of their labels.
+pub fn check(typed: TypedJumper, room: Room, current: Panel?, inventory: Inventory) {
+  claim fails == may_mislead(typed, room, current, inventory)
+
+  label = typed.label else return
   words = unicode.words(label.text)
   if words.size < 2 or inventory.with_label(label) is not none { return }
   for word in words[1..] {
@@ -59,15 +61,7 @@ pub fn check(label: Label, line: Str, room: Room, current: Panel?, inventory: In
     fail Refusal { reason: "the label begins with at; {advice}" }
   }
 
-  if room.panel(words[words.size - 1]) is some(panel)
-      and short_first_end(line, room) is some(short) {
-    fail Refusal { reason: "the label ends in the panel {panel.name}; type {short} in full" }
+  if room.is_short(typed.one) and room.panel(words[words.size - 1]) is some(panel) {
+    fail Refusal { reason: "the label ends in the panel {panel.name}; type {typed.one} in full" }
   }
-}
-
-// Returns the first end on a jumper's line, as it was typed, if it's a short port.
-fn short_first_end(line: Str, room: Room) -> Text? {
-  shown = visible(line)
-  [.., first, _] = unicode.words(shown) else return none
-  if room.is_short(first) { first } else { none }
 }

@@ -36,6 +36,9 @@ claim never uses files except [
 claim never uses WalkFolder.save_step except [session.Session.take_step]
 claim never uses report.change_lines except [session.Session.take_step]
 
+// So the claims on `respond`, such as that on labels, hold for every step.
+claim never uses session.Session.take_step except [session.Session.respond]
+
 // Adds the file's name to a failure to parse it.
 fn in_file<T: Owned>(path: Path, parse: fn() -> T fails BadLine) -> T {
   parse() catch BadLine(e) {

@@ -1,7 +1,7 @@
 // A small cage for the tests.
-import ./commands
+import ./commands { Refusal }
 import ./inventory { Inventory }
-import ./room { Room }
+import ./room { Panel, Room }
 import ./walk { Step, Walk }
 
 pub const panels_csv = "panel,port\nA,1\nA,2\nA,3\nA,4\nB,1\nB,2\nB,3\nB,4\n"
@@ -12,10 +12,23 @@ pub fn sample_room() -> Room { Room.read(panels_csv) }
 
 pub fn sample_inventory() -> Inventory { Inventory.read(inventory_csv, sample_room()) }
 
-pub fn step_of(line: Str) -> Step {
-  :step(step) = commands.parse(line, sample_room()) else panic("the line isn't a step")
-  step
+// Returns the step that the line asks for, with no check of its label.
+pub fn step_in(line: Str, room: Room, current: Panel? = none) -> Step {
+  match commands.parse(line) {
+    :jumper(typed) => {
+      ends = room.typed_ends(typed.one, typed.other, current) catch e {
+        fail Refusal { reason: e.message() }
+      }
+
+      :add(typed.label, ends)
+    }
+    :remove(number) => :remove(number)
+    :reclassify(number) => :reclassify(number)
+    else => panic("the line isn't a step")
+  }
 }
+
+pub fn step_of(line: Str) -> Step { step_in(line, sample_room()) }
 
 // Returns the walk after these lines are typed.
 pub fn walk_of(lines: [Str]) -> Walk {

@@ -3,13 +3,13 @@ import idmap { Id }
 import printf
 import screen_io
 import ./audit { Audit }
-import ./cabling { Label, Port }
-import ./commands { Command, Refusal }
+import ./cabling { FoundEnds, Label, Port }
+import ./commands { Command, Refusal, TypedJumper }
 import ./findings
 import ./keyboard { Keyboard }
 import ./labels
 import ./report
-import ./room { NoSuchPanel, Panel, Room }
+import ./room { BadEnds, NoSuchPanel, Panel, Room }
 import ./steps
 import ./walk { Jumper, NoSuchJumper, Step, is_step }
 import ./walk_folder { WalkFolder, adds_line }
@@ -70,7 +70,7 @@ fn Session.answer(edit self, line: [u8]) -> Ending? {
   // A refusal may leave no current panel, but only `at` makes one current.
   claim @panel is none
     or identical(@panel, old @panel)
-    or any commands.parse(_, _, _) returned command { command is :at(_) }
+    or any commands.parse(_) returned command { command is :at(_) }
 
   // Whatever a line was refused for, it leaves none if it may have been an `at`.
   claim if succeeds and Session.respond failed _ {
@@ -80,6 +80,7 @@ fn Session.answer(edit self, line: [u8]) -> Ending? {
   @respond(line) catch e {
     reason = match e {
       Refusal(refusal) => refusal.reason
+      BadEnds(ends) => ends.message()
       NoSuchJumper(unknown) => unknown.message()
       NoSuchPanel(unknown) => unknown.message()
       else => fail e
@@ -93,6 +94,34 @@ fn Session.answer(edit self, line: [u8]) -> Ending? {
   }
 }
 
+// The command asks for this step. So a step is never taken for `at`, or for a look at the walk.
+spec fn Session.is_step_for(self, command: Command, step: Step) -> Bool {
+  match command {
+    :jumper(typed) =>
+      step is :add(label, found) and label == typed.label and @has_ends(typed, found)
+    :remove(number) => step == :remove(number)
+    :reclassify(number) => step == :reclassify(number)
+    else => false
+  }
+}
+
+// These are the ends that the typed words mean at the current panel. Two ends are joined only if
+// they were typed on one line, or ordered under their label.
+spec fn Session.has_ends(self, typed: TypedJumper, found: FoundEnds) -> Bool {
+  any port: Port {
+    @room.means(typed.one, @panel, port) and found.has(port) and match (found, typed.other) {
+      (:one(_), other) => other is none
+      (:both(ends), some(word)) =>
+        @room.means(word, @panel, if ends.a == port { ends.b } else { ends.a })
+      (:both(ends), none) => typed.label is some(label) and @audit.may_join(label, port, ends)
+    }
+  }
+}
+
+spec fn Session.has_misleading_label(self, command: Command) -> Bool {
+  command is :jumper(typed) and labels.may_mislead(typed, @room, @panel, @audit.inventory)
+}
+
 fn Session.respond(edit self, line: [u8]) -> Ending? {
   // Nothing but a step changes the walk, and a line is at most one step.
   claim if Session.take_step never called {
@@ -101,33 +130,20 @@ fn Session.respond(edit self, line: [u8]) -> Ending? {
 
   claim Session.take_step.calls.size <= 1
 
-  // A jumper's ends are read from this line, at the panel that was current for it. Two ends are
-  // joined only if they were typed on this line, or ordered under their label.
   claim before Session.take_step(_, step) {
-    if step is :add(label, found) {
-      any commands.parse(read_line, room, current) returned command {
-        line.utf8() == read_line
-          and identical(room, old @room)
-          and identical(current, old @panel)
-          and (command == :step(step)
-            or (command is :step(:add(some(typed), :one(port)))
-              and label == typed
-              and found is :both(ends)
-              and (old @audit).may_join(typed, port, ends)))
-      }
+    any commands.parse(text) returned command {
+      line.utf8() == text and (old self).is_step_for(command, step)
     }
   }
 
-  // No end is put on the current panel, or answered for, if the word before it names a panel.
-  claim every commands.parse(read_line, _, _) returned command {
-    if command is :step(:add(some(label), _))
-        and labels.may_hide_panel(label, read_line, old @room, old @audit.inventory) {
+  claim every commands.parse(_) returned command {
+    if (old self).has_misleading_label(command) {
       fails and Session.take_step never called and say never called
     }
   }
 
   // `at` makes the panel that it names the current one, and changes no jumper.
-  claim every commands.parse(_, _, _) returned command {
+  claim every commands.parse(_) returned command {
     if command is :at(name) {
       identical(@audit, old @audit)
         and WalkFolder.save_step never called
@@ -139,20 +155,15 @@ fn Session.respond(edit self, line: [u8]) -> Ending? {
 
   // No other command changes the current panel.
   claim identical(@panel, old @panel)
-    or any commands.parse(_, _, _) returned command { command is :at(_) }
+    or any commands.parse(_) returned command { command is :at(_) }
 
   claim if succeeds and result == :done { Session.finish returned _ }
 
   text = line.utf8() else fail Refusal { reason: "the line isn't UTF-8" }
-  command = commands.parse(text, @room, @panel)
-  if command is :step(:add(some(label), _)) {
-    labels.check(label, text, @room, @panel, @audit.inventory)
-  }
-
-  match command {
-    :step(:reclassify(number)) => @reclassify(number)
-    :step(:add(some(label), :one(port))) => @take_end(label, port)
-    :step(step) => @take_step(step)
+  match commands.parse(text) {
+    :jumper(typed) => @take_jumper(typed)
+    :remove(number) => @take_step(:remove(number))
+    :reclassify(number) => @reclassify(number)
     :at(name) => {
       panel = @room.find_panel(name)
       say(["At {panel.name}."])
@@ -212,17 +223,20 @@ fn Session.reclassify(edit self, number: Int) {
   }
 }
 
-// No jumper is saved, or answered for, with another or an `at` in its label.
-spec fn Session.is_fit_to_record(self, label: Label) -> Bool {
-  not labels.may_hide_jumper(label, @room, @panel, @audit.inventory)
-    and not labels.may_hide_at(label, @audit.inventory)
+// Bad ends are refused before a bad label.
+fn Session.take_jumper(edit self, typed: TypedJumper) {
+  ends = @room.typed_ends(typed.one, typed.other, @panel)
+  labels.check(typed, @room, @panel, @audit.inventory)
+  if typed.label is some(label) and ends is :one(port) {
+    @take_end(label, port)
+  } else {
+    @take_step(:add(typed.label, ends))
+  }
 }
 
 // An end that completes a jumper is taken, and saved, as a step with both ends. So the jumper stays
 // whole when the walk is resumed, whatever the inventory then says.
 fn Session.take_end(edit self, label: Label, port: Port) {
-  proved require @is_fit_to_record(label)
-
   // The end is in the walk once it's answered for, and takes a step just if it's new.
   claim if succeeds {
     any id: Id<Jumper> { @audit.walk.has_end(id, label, port) }
@@ -244,8 +258,6 @@ fn Session.take_end(edit self, label: Label, port: Port) {
 }
 
 fn Session.take_step(edit self, step: Step) {
-  proved require if step is :add(some(label), _) { @is_fit_to_record(label) }
-
   // The technician gets an answer only once the step is saved.
   claim before say(_) { WalkFolder.save_step(line: steps.line_for(step)) returned _ }
 

@@ -1,9 +1,9 @@
 // The lines of steps.txt: writing one for a step, and reading them back as a walk.
 import ./cabling { Ends, FoundEnds, key_of, label_text }
-import ./commands { Refusal, parse_with }
+import ./commands { Refusal, TypedJumper }
 import ./room { BadEnds, Room }
 import ./sheet { BadLine }
-import ./walk { Step, Walk }
+import ./walk { NoSuchJumper, Step, Walk }
 
 // Returns a line that `replay` reads as this step.
 pub fn line_for(step: Step) -> Text {
@@ -14,17 +14,46 @@ pub fn line_for(step: Step) -> Text {
   }
 }
 
-fn saved_ends(one: Str, other: Str?, room: Room) -> FoundEnds {
-  :both(room.ends(one, other else return :one(room.port(one))))
+// `fault` says what's wrong with the step's ends, if it has stand-ins for them.
+data SavedStep { step: Step, fault: BadEnds? = none }
+
+// Returns none if the line is blank.
+fn read_step(line: Str, room: Room) -> SavedStep? {
+  match commands.parse(line) {
+    :jumper(saved) => read_jumper(saved, room)
+    :remove(number) => SavedStep { step: :remove(number) }
+    :reclassify(number) => SavedStep { step: :reclassify(number) }
+    :blank => none
+    else => fail Refusal { reason: "this isn't a step of a walk" }
+  }
 }
 
-// Stands in for ends that the room no longer has. A lost port goes by its key, so that the lines
-// which name it still meet at one jumper, and later jumpers keep their numbers.
-fn lost_ends(one: Str, traced: Str?, room: Room) -> FoundEnds? {
-  first = room.find(one) else key_of(one)
-  other = traced else return :one(first)
+fn read_jumper(saved: TypedJumper, room: Room) -> SavedStep {
+  ends = saved_ends(saved, room) catch fault {
+    stand_ins = stand_in_ends(saved, room) else fail Refusal { reason: fault.message() }
+    return SavedStep { step: :add(saved.label, stand_ins), fault }
+  }
+
+  SavedStep { step: :add(saved.label, ends) }
+}
+
+fn saved_ends(saved: TypedJumper, room: Room) -> FoundEnds {
+  other = saved.other else return :one(room.port(saved.one))
+  :both(room.ends(saved.one, other))
+}
+
+// Stands in for ends that the room doesn't accept, so that the jumper keeps its number and a later
+// line can remove it. Returns none if one word is at both ends, which no run could have saved.
+fn stand_in_ends(saved: TypedJumper, room: Room) -> FoundEnds? {
+  // A lost port goes by its key, so that the lines which name it still meet at one jumper.
+  first = room.find(saved.one) else key_of(saved.one)
+  other = saved.other else return :one(first)
   second = room.find(other) else key_of(other)
-  :both(try (Ends.between(first, second) else Ends.between(one, other)))
+  if Ends.between(first, second) is some(ends) { return :both(ends) }
+
+  // The words are two spellings of one port. They may have been two ports when the line was saved,
+  // since a dash wasn't always taken for a hyphen, so they're kept apart as they're written.
+  :both(try Ends.between(saved.one, other))
 }
 
 // The last saved line that gave a jumper its ends, and what's wrong with them now.
@@ -47,24 +76,19 @@ pub fn replay(text: Str, room: Room) -> Walk {
   var found = Walk.new(), problem_by_number = Map<Int, BadStep>()
   for index, line in text.replace("\r\n", "\n").split_in(ascii_set("\r\n")) {
     {
-      var problem: BadStep? = none
-      command = parse_with(line, (one, other) => saved_ends(one, other, room) catch e {
-        problem = BadStep { line: index + 1, ends: e }
-        lost_ends(one, other, room) else fail e
-      })
-
-      match command {
-        :step(step) => {
-          outcome = found.apply(step) catch e { fail Refusal { reason: e.message() } }
-          if problem is some(bad) {
-            problem_by_number[found.jumpers.at(outcome.subject).number] = bad
-          }
-        }
-        :blank => {}
-        else => fail Refusal { reason: "this isn't a step of a walk" }
+      saved = read_step(line, room) else continue
+      outcome = found.apply(saved.step)
+      if saved.fault is some(fault) {
+        number = found.jumpers.at(outcome.subject).number
+        problem_by_number[number] = BadStep { line: index + 1, ends: fault }
       }
-    } catch refusal {
-      fail BadLine { line: index + 1, problem: refusal.reason }
+    } catch e {
+      problem = match e {
+        Refusal(refusal) => refusal.reason
+        NoSuchJumper(unknown) => unknown.message()
+      }
+
+      fail BadLine { line: index + 1, problem }
     }
   }
 

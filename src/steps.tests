@@ -1,14 +1,13 @@
 import csv
 import unicode
-import ./commands { parse }
 import ./model { Action, Model, PortNumber, port_names, three_orders }
-import ./samples { lost_port, panels_csv, sample_room }
+import ./samples { lost_port, panels_csv, sample_room, step_in }
 import ./sheet { visible }
 
 test "any jumper that's accepted reads back the same" (label: Text) {
   room = sample_room()
-  :step(step) = parse("x{label} b:2 {each("a:1", "?")}", room) else panic("the line is a step")
-  expect parse(line_for(step), room) == :step(step)
+  step = step_in("x{label} b:2 {each("a:1", "?")}", room)
+  expect step_in(line_for(step), room) == step
   expect replay("{line_for(step)}\n", room).jumpers.size() == 1
 }
 
@@ -95,8 +94,8 @@ test "any steps in any room read back as the same walk" (
       else => continue
     }
 
-    :step(step) = parse(line, room) else panic("the line is a step")
-    expect parse(line_for(step), room) == :step(step) and not line_for(step).has('\n')
+    step = step_in(line, room)
+    expect step_in(line_for(step), room) == step and not line_for(step).has('\n')
     _ = found.apply(step)
     saved.add("{line_for(step)}\n")
   }
@@ -180,6 +179,11 @@ test "doing as the refusals say opens a walk, less just the jumpers in lost port
 test "a line isn't blamed on a lost port if its fault is another, or it made no jumper" {
   expect problem_with("X1 A:1 a:1\n", sample_room()) == "both ends are A:1"
   expect problem_with("X1 C:1 C:1\n", sample_room()) == "the room has no port C:1"
+}
+
+test "a jumper with two spellings of one port keeps its number, so it can be removed" {
+  steps = "X1 {each("A:1 a:1", "C:1 c:1")}\nX2 A:2 B:2\nremove 1\n"
+  expect replay(steps, sample_room()).jumpers.values.map(jumper => jumper.number) == [2]
 }
 
 test "a lost port doesn't part the ends that were joined in it, however it was spelled" {
