@@ -7,7 +7,7 @@ import ./audit { Audit }
 import ./inventory { Inventory }
 import ./report
 import ./room { Room }
-import ./session { Session }
+import ./session { Ending, Session }
 import ./sheet { BadLine }
 import ./steps
 import ./walk_folder { Unusable, WalkFolder }
@@ -36,8 +36,8 @@ claim never uses files except [
 claim never uses WalkFolder.save_step except [session.Session.take_step]
 claim never uses report.change_lines except [session.Session.take_step]
 
-// So the claims on `respond`, such as that on labels, hold for every step.
-claim never uses session.Session.take_step except [session.Session.respond]
+// So the claims on `carry_out`, such as that on labels, hold for every step.
+claim never uses session.Session.take_step except [session.Session.carry_out]
 
 // Adds the file's name to a failure to parse it.
 fn in_file<T: Owned>(path: Path, parse: fn() -> T fails BadLine) -> T {
@@ -51,6 +51,12 @@ fn load<T: Owned>(path: Path, parse: fn(Str) -> T fails BadLine) -> T {
   in_file(path, () => parse(text))
 }
 
+table exit_code(ending: Ending, has_unseen_refusal: Bool) -> u8 {
+  :done   | false => 0
+  :done   | true  => 1
+  :paused | _     => 3
+}
+
 fn run(options: Options) -> u8 {
   // The exit code says that the findings are saved only if they are.
   claim if succeeds and result <= 1 { session.Session.finish returned _ }
@@ -60,18 +66,17 @@ fn run(options: Options) -> u8 {
   folder = WalkFolder.open(options.walk.path(), [options.panels.path(), options.inventory.path()])
   so_far = in_file(folder.steps_path(), () => steps.replay(folder.steps, room))
   var conversation = Session.new(room, Audit.new(ordered, so_far), folder)
-  is_paused = conversation.run() is :paused
+  ending = conversation.run()
 
   // Nobody may have seen a piped line being refused, and its jumper would then look missing.
-  if conversation.refused > 0 and not Terminal.is_terminal(:input) {
-    lines = conversation.refused.with_noun("line was", "lines were")
-    return io.report(
-      if is_paused { 3 } else { 1 },
-      "cagewalk: {system.unquoted_line(lines)} refused, so the findings may be incomplete",
-    )
-  }
-
-  if is_paused { 3 } else { 0 }
+  has_unseen_refusal = conversation.refused > 0 and not Terminal.is_terminal(:input)
+  code = exit_code(ending, has_unseen_refusal)
+  if not has_unseen_refusal { return code }
+  lines = conversation.refused.with_noun("line was", "lines were")
+  io.report(
+    code,
+    "cagewalk: {system.unquoted_line(lines)} refused, so the findings may be incomplete",
+  )
 }
 
 fn main() -> u8 {

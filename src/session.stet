@@ -46,8 +46,31 @@ pub fn Session.run(edit self) -> Ending {
     fail signal
   }
 
-  if ending is :paused { @pause() }
+  match ending {
+    :done => @finish()
+    :paused => @pause()
+  }
+
   ending
+}
+
+fn Session.finish(self) {
+  claim any say(lines) returned _ {
+    report.reports_conflicts(lines, @audit)
+      and report.reports_missing(lines, @audit)
+      and report.reports_untraced(lines, @audit)
+  }
+
+  claim if succeeds {
+    WalkFolder.save_findings(sheet: findings.to_csv(@audit)) returned _
+  }
+
+  claim before WalkFolder.save_findings(_, _) { WalkFolder.restore_steps returned _ }
+
+  say(report.closing_lines(@audit))
+  @folder.restore_steps()
+  @folder.save_findings(findings.to_csv(@audit))
+  say(["The findings are saved in {@folder.findings_path()}."])
 }
 
 fn Session.pause(self) {
@@ -59,25 +82,34 @@ fn Session.pause(self) {
 
 fn Session.converse(edit self) -> Ending {
   while @keyboard.next_line(@room, @panel) is some(line) {
-    if @answer(line) is some(ending) { return ending }
+    if @take_line(line) is some(ending) { return ending }
   }
 
   :paused
 }
 
-// Returns none if the walk goes on.
-fn Session.answer(edit self, line: [u8]) -> Ending? {
+// Carries out the line's command, or else refuses the line. Returns none if the walk goes on.
+fn Session.take_line(edit self, line: [u8]) -> Ending? {
+  claim Session.carry_out.calls.size <= 1
+  claim before Session.carry_out(session, command) {
+    identical(session.panel, old @panel)
+      and any commands.parse(text) returned parsed { line.utf8() == text and parsed == command }
+  }
+
   // A refusal may leave no current panel, but only `at` makes one current.
   claim @panel is none
     or identical(@panel, old @panel)
     or any commands.parse(_) returned command { command is :at(_) }
 
   // Whatever a line was refused for, it leaves none if it may have been an `at`.
-  claim if succeeds and Session.respond failed _ {
+  claim if succeeds and not Session.carry_out returned _ {
     @panel is none or not commands.may_be_meant_as_at(line.utf8_lossy(), @room)
   }
 
-  @respond(line) catch e {
+  {
+    text = line.utf8() else fail Refusal { reason: "the line isn't UTF-8" }
+    @carry_out(commands.parse(text))
+  } catch e {
     reason = match e {
       Refusal(refusal) => refusal.reason
       BadEnds(ends) => ends.message()
@@ -86,12 +118,49 @@ fn Session.answer(edit self, line: [u8]) -> Ending? {
       else => fail e
     }
 
-    // The technician may have moved on, so the next lines mustn't land on the previous panel.
-    if commands.may_be_meant_as_at(line.utf8_lossy(), @room) { @panel = none }
-    @refused += 1
-    say(["Refused: {reason}."])
+    @refuse(line, reason)
     none
   }
+}
+
+fn Session.refuse(edit self, line: [u8], reason: Str) {
+  // The technician may have moved on, so the next lines mustn't land on the previous panel.
+  if commands.may_be_meant_as_at(line.utf8_lossy(), @room) { @panel = none }
+  @refused += 1
+  say(["Refused: {reason}."])
+}
+
+fn Session.carry_out(edit self, command: Command) -> Ending? {
+  // Nothing changes the walk but the one step that the command asks for.
+  claim Session.take_step called or @has_same_walk_as(old self)
+  claim Session.take_step.calls.size <= 1
+  claim before Session.take_step(_, step) { (old self).is_step_for(command, step) }
+
+  claim if (old self).has_misleading_label(command) {
+    fails and Session.take_step never called and say never called
+  }
+
+  claim if command is :at(name) { fails or @is_at(name) } else { identical(@panel, old @panel) }
+
+  match command {
+    :jumper(typed) => @take_jumper(typed)
+    :remove(number) => @take_step(:remove(number))
+    :reclassify(number) => @reclassify(number)
+    :at(name) => @go_to_panel(name)
+    :list => say(report.found_lines(@audit) + [report.totals(@audit)])
+    :missing => say(report.missing_lines(@audit) + [report.totals(@audit)])
+    :check(name) => say(report.unseen_lines(@audit, @room.find_panel(name)))
+    :help => Console.print(commands.help)
+    :blank => {}
+    :quit => return :paused
+    :done => return :done
+  }
+
+  none
+}
+
+spec fn Session.has_same_walk_as(self, earlier: Session) -> Bool {
+  identical(@audit, earlier.audit) and @folder.steps == earlier.folder.steps
 }
 
 // The command asks for this step. So a step is never taken for `at`, or for a look at the walk.
@@ -122,85 +191,14 @@ spec fn Session.has_misleading_label(self, command: Command) -> Bool {
   command is :jumper(typed) and labels.may_mislead(typed, @room, @panel, @audit.inventory)
 }
 
-fn Session.respond(edit self, line: [u8]) -> Ending? {
-  // Nothing but a step changes the walk, and a line is at most one step.
-  claim if Session.take_step never called {
-    identical(@audit, old @audit) and @folder.steps == old @folder.steps
-  }
-
-  claim Session.take_step.calls.size <= 1
-
-  claim before Session.take_step(_, step) {
-    any commands.parse(text) returned command {
-      line.utf8() == text and (old self).is_step_for(command, step)
-    }
-  }
-
-  claim every commands.parse(_) returned command {
-    if (old self).has_misleading_label(command) {
-      fails and Session.take_step never called and say never called
-    }
-  }
-
-  // `at` makes the panel that it names the current one, and changes no jumper.
-  claim every commands.parse(_) returned command {
-    if command is :at(name) {
-      identical(@audit, old @audit)
-        and WalkFolder.save_step never called
-        and if succeeds {
-          @room.panel(name) is some(named) and identical(@panel, some(named))
-        }
-    }
-  }
-
-  // No other command changes the current panel.
-  claim identical(@panel, old @panel)
-    or any commands.parse(_) returned command { command is :at(_) }
-
-  claim if succeeds and result == :done { Session.finish returned _ }
-
-  text = line.utf8() else fail Refusal { reason: "the line isn't UTF-8" }
-  match commands.parse(text) {
-    :jumper(typed) => @take_jumper(typed)
-    :remove(number) => @take_step(:remove(number))
-    :reclassify(number) => @reclassify(number)
-    :at(name) => {
-      panel = @room.find_panel(name)
-      say(["At {panel.name}."])
-      @panel = panel
-    }
-    :list => say(report.found_lines(@audit) + [report.totals(@audit)])
-    :missing => say(report.missing_lines(@audit) + [report.totals(@audit)])
-    :check(name) => say(report.unseen_lines(@audit, @room.find_panel(name)))
-    :help => Console.print(commands.help)
-    :blank => {}
-    :quit => return :paused
-    :done => {
-      @finish()
-      return :done
-    }
-  }
-
-  none
+spec fn Session.is_at(self, name: Str) -> Bool {
+  @room.panel(name) is some(named) and identical(@panel, some(named))
 }
 
-fn Session.finish(self) {
-  claim any say(lines) returned _ {
-    report.reports_conflicts(lines, @audit)
-      and report.reports_missing(lines, @audit)
-      and report.reports_untraced(lines, @audit)
-  }
-
-  claim if succeeds {
-    WalkFolder.save_findings(sheet: findings.to_csv(@audit)) returned _
-  }
-
-  claim before WalkFolder.save_findings(_, _) { WalkFolder.restore_steps returned _ }
-
-  say(report.closing_lines(@audit))
-  @folder.restore_steps()
-  @folder.save_findings(findings.to_csv(@audit))
-  say(["The findings are saved in {@folder.findings_path()}."])
+fn Session.go_to_panel(edit self, name: Str) {
+  panel = @room.find_panel(name)
+  say(["At {panel.name}."])
+  @panel = panel
 }
 
 // Tries the step on a copy first, and takes it only if it changes the jumper's class or undoes a
