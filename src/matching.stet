@@ -26,9 +26,9 @@ spec fn fits(jumper: Jumper, record: Record) -> Bool {
 }
 
 // The reasons to think that a whole jumper is a record's, strongest first.
-type Evidence = label_and_ends | trusted_label | ends | label
+type WholeEvidence = label_and_ends | trusted_label | ends | label
 
-fn candidate(inventory: Inventory, jumper: Jumper, evidence: Evidence) -> Id<Record>? {
+fn whole_candidate(inventory: Inventory, jumper: Jumper, evidence: WholeEvidence) -> Id<Record>? {
   :both(ends) = jumper.ends else return none
   match evidence {
     :label_and_ends => {
@@ -52,29 +52,30 @@ spec fn keeps(before: Links, after: Links) -> Bool {
 }
 
 // Each new link is one that the evidence points to.
-spec fn adds_only(
+spec fn adds_only_whole(
   before: Links,
   after: Links,
   inventory: Inventory,
   walk: Walk,
-  evidence: Evidence,
+  evidence: WholeEvidence,
 ) -> Bool {
   every id: Id<Jumper> {
     after.right_of(id) == before.right_of(id)
       or (walk.jumpers.has(id)
-        and after.right_of(id) == candidate(inventory, walk.jumpers.at(id), evidence))
+        and after.right_of(id) == whole_candidate(inventory, walk.jumpers.at(id), evidence))
   }
 }
 
 // The jumper has a record, or the one that the evidence points to is taken.
-spec fn is_settled(
+spec fn is_whole_settled(
   links: Links,
   inventory: Inventory,
   walk: Walk,
-  evidence: Evidence,
+  evidence: WholeEvidence,
   id: Id<Jumper>,
 ) -> Bool {
-  if walk.jumpers.has(id) and candidate(inventory, walk.jumpers.at(id), evidence) is some(record) {
+  if walk.jumpers.has(id)
+      and whole_candidate(inventory, walk.jumpers.at(id), evidence) is some(record) {
     links.right_of(id) is not none or links.left_of(record) is not none
   } else {
     true
@@ -83,50 +84,55 @@ spec fn is_settled(
 
 // The jumper has no record, and the evidence points to a free one, which it points to for no such
 // jumper with a lower number.
-spec fn wins(
+spec fn whole_wins(
   links: Links,
   inventory: Inventory,
   walk: Walk,
-  evidence: Evidence,
+  evidence: WholeEvidence,
   id: Id<Jumper>,
 ) -> Bool {
   walk.jumpers.get(id) is some(jumper)
     and links.right_of(id) is none
-    and candidate(inventory, jumper, evidence) is some(record)
+    and whole_candidate(inventory, jumper, evidence) is some(record)
     and links.left_of(record) is none
     and every other: Id<Jumper> {
       not (walk.jumpers.get(other) is some(rival)
         and rival.number < jumper.number
         and links.right_of(other) is none
-        and candidate(inventory, rival, evidence) == record)
+        and whole_candidate(inventory, rival, evidence) == record)
     }
 }
 
-// Gives each jumper that has no record the one that this evidence points to, unless it's taken.
-fn link_by(take links: Links, inventory: Inventory, walk: Walk, evidence: Evidence) -> Links {
+// Gives each whole jumper with no record the one that this evidence points to, unless it's taken.
+fn link_whole_by(
+  take links: Links,
+  inventory: Inventory,
+  walk: Walk,
+  evidence: WholeEvidence,
+) -> Links {
   proved require links.joins(walk.jumpers, inventory.records)
   claim result.joins(walk.jumpers, inventory.records)
   claim keeps(old links, result)
-  claim adds_only(old links, result, inventory, walk, evidence)
-  claim every id: Id<Jumper> { is_settled(result, inventory, walk, evidence, id) }
+  claim adds_only_whole(old links, result, inventory, walk, evidence)
+  claim every id: Id<Jumper> { is_whole_settled(result, inventory, walk, evidence, id) }
   claim every id: Id<Jumper> {
     (result.right_of(id) != (old links).right_of(id))
-      == wins(old links, inventory, walk, evidence, id)
+      == whole_wins(old links, inventory, walk, evidence, id)
   }
 
   ids = walk.in_order()
   for at, id in ids {
     invariant links.joins(walk.jumpers, inventory.records)
-    invariant every done in ids[..at] { is_settled(links, inventory, walk, evidence, done) }
+    invariant every done in ids[..at] { is_whole_settled(links, inventory, walk, evidence, done) }
     invariant keeps(old links, links)
-    invariant adds_only(old links, links, inventory, walk, evidence)
+    invariant adds_only_whole(old links, links, inventory, walk, evidence)
     invariant every each: Id<Jumper> {
       (links.right_of(each) != (old links).right_of(each))
-        == (ids[..at].has(each) and wins(old links, inventory, walk, evidence, each))
+        == (ids[..at].has(each) and whole_wins(old links, inventory, walk, evidence, each))
     }
 
     if links.right_of(id) is not none { continue }
-    record = candidate(inventory, walk.jumpers.at(id), evidence) else continue
+    record = whole_candidate(inventory, walk.jumpers.at(id), evidence) else continue
     if links.left_of(record) is none { links.put(id, record) }
   }
 
@@ -134,98 +140,107 @@ fn link_by(take links: Links, inventory: Inventory, walk: Walk, evidence: Eviden
 }
 
 // The reasons to think that an untraced jumper is a record's, strongest first.
-type Clue = label_and_port | label | port
+type UntracedEvidence = label_and_port | label | port
 
-spec fn points_to(clue: Clue, jumper: Jumper, record: Record) -> Bool {
-  jumper.ends is :one(port) and match clue {
+spec fn points_to(evidence: UntracedEvidence, jumper: Jumper, record: Record) -> Bool {
+  jumper.ends is :one(port) and match evidence {
     :label_and_port => shares_label(jumper, record) and record.ends.has(port)
     :label => shares_label(jumper, record)
     :port => record.ends.has(port)
   }
 }
 
-// The jumper has a record, or all that the clue points to are taken.
-spec fn has_chosen(
+// The jumper has a record, or all that the evidence points to are taken.
+spec fn is_untraced_settled(
   links: Links,
   inventory: Inventory,
   walk: Walk,
-  clue: Clue,
+  evidence: UntracedEvidence,
   id: Id<Jumper>,
 ) -> Bool {
   every record: Id<Record> {
     if walk.jumpers.has(id)
         and inventory.records.has(record)
-        and points_to(clue, walk.jumpers.at(id), inventory.records.at(record)) {
+        and points_to(evidence, walk.jumpers.at(id), inventory.records.at(record)) {
       links.right_of(id) is not none or links.left_of(record) is not none
     }
   }
 }
 
-// Each new link is an untraced jumper's, to a record that the clue points to.
+// Each new link is an untraced jumper's, to a record that the evidence points to.
 spec fn adds_only_untraced(
   before: Links,
   after: Links,
   inventory: Inventory,
   walk: Walk,
-  clue: Clue,
+  evidence: UntracedEvidence,
 ) -> Bool {
   every id: Id<Jumper> {
     after.right_of(id) == before.right_of(id)
       or (after.right_of(id) is some(record)
         and walk.jumpers.has(id)
         and inventory.records.has(record)
-        and points_to(clue, walk.jumpers.at(id), inventory.records.at(record)))
+        and points_to(evidence, walk.jumpers.at(id), inventory.records.at(record)))
   }
 }
 
-// Returns the inventory's first record that the clue points to and no jumper has.
-fn free_record(links: Links, inventory: Inventory, jumper: Jumper, clue: Clue) -> Id<Record>? {
+// Returns the inventory's first record that the evidence points to and no jumper has.
+fn untraced_candidate(
+  links: Links,
+  inventory: Inventory,
+  jumper: Jumper,
+  evidence: UntracedEvidence,
+) -> Id<Record>? {
   claim if result is some(id) {
     inventory.records.has(id)
       and links.left_of(id) is none
-      and points_to(clue, jumper, inventory.records.at(id))
+      and points_to(evidence, jumper, inventory.records.at(id))
   } else {
     every id: Id<Record> {
-      if inventory.records.get(id) is some(record) and points_to(clue, jumper, record) {
+      if inventory.records.get(id) is some(record) and points_to(evidence, jumper, record) {
         links.left_of(id) is not none
       }
     }
   }
 
   :one(port) = jumper.ends else return none
-  if clue is :port {
+  if evidence is :port {
     return inventory.with_port(port).first_where(id => links.left_of(id) is none)
   }
 
   record = try inventory.with_label(try jumper.label)
-  if clue is :label_and_port and not inventory.records.at(record).ends.has(port) { return none }
+  if evidence is :label_and_port and not inventory.records.at(record).ends.has(port) { return none }
   if links.left_of(record) is none { record } else { none }
 }
 
-// Gives each of these untraced jumpers that has no record a free one that this clue points to.
+// Gives each of these untraced jumpers that has no record a free one that this evidence points to.
 fn link_untraced_by(
-  edit links: Links,
+  take links: Links,
   inventory: Inventory,
   walk: Walk,
   untraced: [Id<Jumper>],
-  clue: Clue,
-) {
+  evidence: UntracedEvidence,
+) -> Links {
   proved require links.joins(walk.jumpers, inventory.records)
   proved require every id in untraced { walk.jumpers.has(id) }
-  claim links.joins(walk.jumpers, inventory.records)
-  claim keeps(old links, links)
-  claim adds_only_untraced(old links, links, inventory, walk, clue)
-  claim every id in untraced { has_chosen(links, inventory, walk, clue, id) }
+  claim result.joins(walk.jumpers, inventory.records)
+  claim keeps(old links, result)
+  claim adds_only_untraced(old links, result, inventory, walk, evidence)
+  claim every id in untraced { is_untraced_settled(result, inventory, walk, evidence, id) }
 
   for at, id in untraced {
     invariant links.joins(walk.jumpers, inventory.records)
     invariant keeps(old links, links)
-    invariant adds_only_untraced(old links, links, inventory, walk, clue)
-    invariant every done in untraced[..at] { has_chosen(links, inventory, walk, clue, done) }
+    invariant adds_only_untraced(old links, links, inventory, walk, evidence)
+    invariant every done in untraced[..at] {
+      is_untraced_settled(links, inventory, walk, evidence, done)
+    }
 
     if links.right_of(id) is not none { continue }
-    links.put(id, free_record(links, inventory, walk.jumpers.at(id), clue) else continue)
+    links.put(id, untraced_candidate(links, inventory, walk.jumpers.at(id), evidence) else continue)
   }
+
+  links
 }
 
 // A jumper's record has its label or its ends, or its one port if it's untraced.
@@ -280,10 +295,10 @@ fn link_whole(inventory: Inventory, walk: Walk) -> Links {
     }
   }
 
-  exact = link_by(Pairs.new(), inventory, walk, :label_and_ends)
-  trusted = link_by(exact, inventory, walk, :trusted_label)
-  by_ends = link_by(trusted, inventory, walk, :ends)
-  link_by(by_ends, inventory, walk, :label)
+  exact = link_whole_by(Pairs.new(), inventory, walk, :label_and_ends)
+  trusted = link_whole_by(exact, inventory, walk, :trusted_label)
+  by_ends = link_whole_by(trusted, inventory, walk, :ends)
+  link_whole_by(by_ends, inventory, walk, :label)
 }
 
 // The whole walk is matched afresh each time, since a later jumper may have a better claim to a
@@ -310,12 +325,11 @@ pub fn link(inventory: Inventory, walk: Walk) -> Links {
     }
   }
 
-  var links = link_whole(inventory, walk)
+  whole = link_whole(inventory, walk)
   untraced = walk.untraced()
-  link_untraced_by(edit links, inventory, walk, untraced, :label_and_port)
-  link_untraced_by(edit links, inventory, walk, untraced, :label)
-  link_untraced_by(edit links, inventory, walk, untraced, :port)
-  links
+  by_both = link_untraced_by(whole, inventory, walk, untraced, :label_and_port)
+  by_label = link_untraced_by(by_both, inventory, walk, untraced, :label)
+  link_untraced_by(by_label, inventory, walk, untraced, :port)
 }
 
 pub fn class_of(inventory: Inventory, walk: Walk, links: Links, id: Id<Jumper>) -> Class {
@@ -353,19 +367,19 @@ proof fn rounds_agree(
   other: Walk,
   one_links: Links,
   other_links: Links,
-  evidence: Evidence,
+  evidence: WholeEvidence,
 ) {
   require have_same_whole_jumpers(one, other) and agree(one_links, other_links)
   require one_links.joins(one.jumpers, inventory.records)
   require other_links.joins(other.jumpers, inventory.records)
   claim agree(
-    link_by(one_links, inventory, one, evidence),
-    link_by(other_links, inventory, other, evidence),
+    link_whole_by(one_links, inventory, one, evidence),
+    link_whole_by(other_links, inventory, other, evidence),
   )
 
   prove every id: Id<Jumper> {
-    wins(one_links, inventory, one, evidence, id)
-      == wins(other_links, inventory, other, evidence, id)
+    whole_wins(one_links, inventory, one, evidence, id)
+      == whole_wins(other_links, inventory, other, evidence, id)
   }
 }
 
@@ -388,14 +402,14 @@ pub proof fn untraced_jumpers_change_no_whole_one(
 
   // The two agree after each round of `link_whole`.
   rounds_agree(inventory, one, other, Pairs.new(), Pairs.new(), :label_and_ends)
-  one_exact = link_by(Pairs.new(), inventory, one, :label_and_ends)
-  other_exact = link_by(Pairs.new(), inventory, other, :label_and_ends)
+  one_exact = link_whole_by(Pairs.new(), inventory, one, :label_and_ends)
+  other_exact = link_whole_by(Pairs.new(), inventory, other, :label_and_ends)
   rounds_agree(inventory, one, other, one_exact, other_exact, :trusted_label)
-  one_trusted = link_by(one_exact, inventory, one, :trusted_label)
-  other_trusted = link_by(other_exact, inventory, other, :trusted_label)
+  one_trusted = link_whole_by(one_exact, inventory, one, :trusted_label)
+  other_trusted = link_whole_by(other_exact, inventory, other, :trusted_label)
   rounds_agree(inventory, one, other, one_trusted, other_trusted, :ends)
-  one_by_ends = link_by(one_trusted, inventory, one, :ends)
-  other_by_ends = link_by(other_trusted, inventory, other, :ends)
+  one_by_ends = link_whole_by(one_trusted, inventory, one, :ends)
+  other_by_ends = link_whole_by(other_trusted, inventory, other, :ends)
   rounds_agree(inventory, one, other, one_by_ends, other_by_ends, :label)
 }
 

@@ -175,14 +175,14 @@ pub fn reclassify_question(after: Audit, change: Change) -> Text {
   "Reclassify {outcomes.join(", and so ")}?"
 }
 
-pub fn found_lines(audit: Audit) -> List<Text> {
+pub fn jumper_and_conflict_lines(audit: Audit) -> List<Text> {
   claim reports_conflicts(result, audit)
 
   audit.walk.in_order().map(id => jumper_line(audit, id)) + conflict_lines(audit)
 }
 
 // What's left to do: the records that nobody found, and then the jumpers that nobody traced.
-pub fn missing_lines(audit: Audit) -> List<Text> {
+pub fn missing_and_untraced_lines(audit: Audit) -> List<Text> {
   claim reports_missing(result, audit)
   claim reports_untraced(result, audit)
 
@@ -218,5 +218,5 @@ pub fn closing_lines(audit: Audit) -> List<Text> {
   claim reports_missing(result, audit)
   claim reports_untraced(result, audit)
 
-  missing_lines(audit) + conflict_lines(audit) + [totals(audit)]
+  missing_and_untraced_lines(audit) + conflict_lines(audit) + [totals(audit)]
 }

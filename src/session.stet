@@ -147,8 +147,8 @@ fn Session.carry_out(edit self, command: Command) -> Ending? {
     :remove(number) => @take_step(:remove(number))
     :reclassify(number) => @reclassify(number)
     :at(name) => @go_to_panel(name)
-    :list => say(report.found_lines(@audit) + [report.totals(@audit)])
-    :missing => say(report.missing_lines(@audit) + [report.totals(@audit)])
+    :list => say(report.jumper_and_conflict_lines(@audit) + [report.totals(@audit)])
+    :missing => say(report.missing_and_untraced_lines(@audit) + [report.totals(@audit)])
     :check(name) => say(report.unseen_lines(@audit, @room.find_panel(name)))
     :help => Console.print(commands.help)
     :blank => {}

@@ -51,7 +51,7 @@ pub fn jumper_lines(cage: Model) -> List<Text> {
   cage.verdicts().map(verdict => jumper_line(cage, verdict))
 }
 
-pub fn missing_lines(cage: Model) -> List<Text> {
+pub fn missing_and_untraced_lines(cage: Model) -> List<Text> {
   cage.missing().map(at => "missing: {described(cage.ordered[at], "L")} (order {at})")
     + cage.verdicts().filter(each => each.class == "untraced").map(each => jumper_line(cage, each))
 }

@@ -32,10 +32,12 @@ fn check_lines(edit cage: Model, lines: [Line], is_done: Bool) {
   typed += ["check a", "check B:", "list", "missing"]
   printed += transcript.unseen_lines(cage, "A") + transcript.unseen_lines(cage, "B")
   printed += transcript.jumper_lines(cage) + transcript.conflict_lines(cage) + [totals]
-  printed += transcript.missing_lines(cage) + [totals]
+  printed += transcript.missing_and_untraced_lines(cage) + [totals]
   if is_done {
     typed.push("done")
-    printed += transcript.missing_lines(cage) + transcript.conflict_lines(cage) + [totals]
+    printed += transcript.missing_and_untraced_lines(cage)
+      + transcript.conflict_lines(cage)
+      + [totals]
     printed.push("The findings are saved in walk/findings.csv.")
   } else {
     printed.push("The walk is paused. Run the same command to go on, and type done to end it.")
