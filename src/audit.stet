@@ -2,8 +2,10 @@
 import idmap { Id }
 import ./cabling { Ends, FoundEnds, Label, Port }
 import ./inventory { Inventory, Record }
-import ./matching { Class, Links, is_exact, shares_ends, shares_label }
+import ./matching { Links, is_exact, shares_ends, shares_label }
 import ./walk { Jumper, Outcome, Step, Walk, is_step }
+
+pub type Class = matched | mislabeled | moved | unordered | untraced
 
 pub type Audit {
   pub readonly inventory: Inventory,
@@ -42,17 +44,34 @@ pub fn Audit.class_of(self, id: Id<Jumper>) -> Class {
     result == :unordered
   }
 
-  matching.class_of(@inventory, @walk, @links, id)
+  jumper = @jumper(id)
+  :both(ends) = jumper.ends else return :untraced
+  record = @record(@links.right_of(id) else return :unordered)
+  if ends != record.ends { return :moved }
+  if jumper.label is some(label) and label.key == record.label.key { :matched } else { :mislabeled }
 }
 
+// Walks that differ only in their untraced jumpers give each whole one the same record and class.
+pub proof fn untraced_jumpers_change_no_whole_one(one: Audit, other: Audit, id: Id<Jumper>) {
+  require identical(one.inventory, other.inventory)
+  require matching.have_same_whole_jumpers(one.walk, other.walk)
+  require one.walk.is_whole(id)
+  claim one.links.right_of(id) == other.links.right_of(id)
+  claim one.class_of(id) == other.class_of(id)
+
+  matching.untraced_jumpers_change_no_whole_link(one.inventory, one.walk, other.walk, id)
+}
+
+// Returns the records that no jumper was matched to.
 pub fn Audit.missing(self) -> List<Id<Record>> {
-  // The claims on the closing lines and the findings rest on these.
-  claim result.all_distinct(id => id)
   claim every id: Id<Record> {
-    result.has(id) == (@inventory.records.has(id) and @links.left_of(id) is none)
+    result.has(id)
+      == (@inventory.records.has(id) and every jumper: Id<Jumper> { @links.right_of(jumper) != id })
   }
 
-  matching.missing(@inventory, @links)
+  claim result.all_distinct(id => id)
+
+  @inventory.records.ids().filter(id => @links.left_of(id) is none)
 }
 
 // A whole jumper is disputed if it could be a record's, moved, but wasn't counted so. Returns that

@@ -1,10 +1,9 @@
-// Decides which record each jumper is, and so what class it has.
+// Decides which record each jumper is.
 import idmap { Id, Pairs }
 import ./inventory { Inventory, Record }
 import ./walk { Jumper, Walk }
 
 pub type Links = Pairs<Jumper, Record>
-pub type Class = matched | mislabeled | moved | unordered | untraced
 
 pub spec fn shares_label(jumper: Jumper, record: Record) -> Bool {
   jumper.label is some(label) and label.key == record.label.key
@@ -332,26 +331,7 @@ pub fn link(inventory: Inventory, walk: Walk) -> Links {
   link_untraced_by(by_label, inventory, walk, untraced, :port)
 }
 
-pub fn class_of(inventory: Inventory, walk: Walk, links: Links, id: Id<Jumper>) -> Class {
-  claim (result == :untraced) == (walk.jumpers.at(id).ends is :one(_))
-  claim if result != :untraced { (result == :unordered) == (links.right_of(id) is none) }
-  claim if result != :untraced and links.right_of(id) is some(linked) {
-    found = walk.jumpers.at(id)
-    ordered = inventory.records.at(linked)
-    (result == :matched) == is_exact(found, ordered)
-      and (result == :mislabeled)
-        == (shares_ends(found, ordered) and not shares_label(found, ordered))
-      and (result == :moved) == (not shares_ends(found, ordered))
-  }
-
-  jumper = walk.jumpers.at(id)
-  :both(ends) = jumper.ends else return :untraced
-  record = inventory.records.at(links.right_of(id) else return :unordered)
-  if ends != record.ends { return :moved }
-  if jumper.label is some(label) and label.key == record.label.key { :matched } else { :mislabeled }
-}
-
-spec fn have_same_whole_jumpers(one: Walk, other: Walk) -> Bool {
+pub spec fn have_same_whole_jumpers(one: Walk, other: Walk) -> Bool {
   every id: Id<Jumper> {
     if one.is_whole(id) or other.is_whole(id) { one.jumpers.get(id) == other.jumpers.get(id) }
   }
@@ -383,8 +363,8 @@ proof fn rounds_agree(
   }
 }
 
-// Walks that differ only in their untraced jumpers give each whole one the same record and class.
-pub proof fn untraced_jumpers_change_no_whole_one(
+// Walks that differ only in their untraced jumpers give each whole one the same record.
+pub proof fn untraced_jumpers_change_no_whole_link(
   inventory: Inventory,
   one: Walk,
   other: Walk,
@@ -393,12 +373,6 @@ pub proof fn untraced_jumpers_change_no_whole_one(
   require have_same_whole_jumpers(one, other)
   require one.is_whole(id)
   claim link(inventory, one).right_of(id) == link(inventory, other).right_of(id)
-  claim if link(inventory, one) returns one_links
-      and link(inventory, other) returns other_links
-      and class_of(inventory, one, one_links, id) returns one_class
-      and class_of(inventory, other, other_links, id) returns other_class {
-    one_class == other_class
-  }
 
   // The two agree after each round of `link_whole`.
   rounds_agree(inventory, one, other, Pairs.new(), Pairs.new(), :label_and_ends)
@@ -411,16 +385,4 @@ pub proof fn untraced_jumpers_change_no_whole_one(
   one_by_ends = link_whole_by(one_trusted, inventory, one, :ends)
   other_by_ends = link_whole_by(other_trusted, inventory, other, :ends)
   rounds_agree(inventory, one, other, one_by_ends, other_by_ends, :label)
-}
-
-// Returns the records that no jumper was matched to.
-pub fn missing(inventory: Inventory, links: Links) -> List<Id<Record>> {
-  claim every id: Id<Record> {
-    result.has(id)
-      == (inventory.records.has(id) and every jumper: Id<Jumper> { links.right_of(jumper) != id })
-  }
-
-  claim result.all_distinct(id => id)
-
-  inventory.records.ids().filter(id => links.left_of(id) is none)
 }

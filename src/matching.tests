@@ -1,20 +1,15 @@
+import ./audit { Audit }
 import ./samples { sample_inventory, walk_of }
 
 // Lists each jumper's class and order, and then the missing orders.
 fn outcome(lines: [Str]) -> Text {
-  inventory = sample_inventory()
-  found = walk_of(lines)
-  links = link(inventory, found)
-  classes = found.in_order().map(id => {
-    class = class_of(inventory, found, links, id)
-    if links.right_of(id) is some(record) {
-      "{class.name} {inventory.records.at(record).order}"
-    } else {
-      "{class.name}"
-    }
+  audit = Audit.new(sample_inventory(), walk_of(lines))
+  classes: List<Text> = audit.walk.in_order().map(id => {
+    class = "{audit.class_of(id).name}"
+    "{class} {audit.record(audit.links.right_of(id) else return class).order}"
   })
 
-  (classes + missing(inventory, links).map(id => "no {inventory.records.at(id).order}")).join(", ")
+  (classes + audit.missing().map(id => "no {audit.record(id).order}")).join(", ")
 }
 
 test "each class" {

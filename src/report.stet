@@ -1,10 +1,9 @@
 // The lines that tell the technician what was found.
 import idmap { Id }
-import ./audit { Audit, Change }
+import ./audit { Audit, Change, Class }
 import ./cabling { Port, label_text }
 import ./conflicts { claimed_ports, conflicts_in, is_contested }
 import ./inventory { Record }
-import ./matching { Class }
 import ./room { Panel }
 import ./walk { Jumper }
 
