@@ -95,7 +95,8 @@ pub fn Room.find_panel(self, typed: Str) -> read Panel {
 // Whether the text ends in a word that `panel` would find. That needn't follow a space.
 pub fn Room.has_panel_at_end_of(self, text: Str) -> Bool {
   typed = key_of(one_word(text))
-  @panels.any((key, _) => typed.ends_with(key) or without_tab_colon(typed).ends_with(key))
+  bare = without_tab_colon(typed)
+  @panels.any((key, _) => typed.ends_with(key) or bare.ends_with(key))
 }
 
 // Returns the ports whose names begin like this. If there's a choice, a panel that isn't typed in
