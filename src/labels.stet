@@ -1,6 +1,6 @@
 // Refuses a label that may really be part of another line, or part of a port.
 import unicode
-import ./cabling { Label, Port }
+import ./cabling { Label }
 import ./commands { Refusal, TypedJumper }
 import ./inventory { Inventory }
 import ./room { Panel, Room }
@@ -9,7 +9,7 @@ import ./room { Panel, Room }
 // whole jumper that ran into the next one's label.
 spec fn may_hide_jumper(label: Label, room: Room, current: Panel?, inventory: Inventory) -> Bool {
   inventory.with_label(label) is none and any index, word in unicode.words(label.text) {
-    index > 0 and any port: Port { room.means(word, current, port) }
+    index > 0 and room.typed_port(word, current) succeeds
   }
 }
 

@@ -177,13 +177,13 @@ spec fn Session.is_step_for(self, command: Command, step: Step) -> Bool {
 // These are the ends that the typed words mean at the current panel. Two ends are joined only if
 // they were typed on one line, or ordered under their label.
 spec fn Session.has_ends(self, typed: TypedJumper, found: FoundEnds) -> Bool {
-  any port: Port {
-    @room.means(typed.one, @panel, port) and found.has(port) and match (found, typed.other) {
-      (:one(_), other) => other is none
-      (:both(ends), some(word)) =>
-        @room.means(word, @panel, if ends.a == port { ends.b } else { ends.a })
-      (:both(ends), none) => typed.label is some(label) and @audit.may_join(label, port, ends)
-    }
+  @room.typed_port(typed.one, @panel) returns port and match (found, typed.other) {
+    (:one(only), other) => only == port and other is none
+    (:both(ends), some(word)) => @room.typed_port(word, @panel) returns far_port
+      and far_port != port
+      and ends.has(port)
+      and ends.has(far_port)
+    (:both(ends), none) => typed.label is some(label) and @audit.may_join(label, port, ends)
   }
 }
 
