@@ -90,6 +90,7 @@ fn Session.converse(edit self) -> Ending {
 
 // Carries out the line's command, or else refuses the line. Returns none if the walk goes on.
 fn Session.take_line(edit self, line: [u8]) -> Ending? {
+  // What's carried out is this line's command, at the panel that was current for it.
   claim Session.carry_out.calls.size <= 1
   claim before Session.carry_out(session, command) {
     identical(session.panel, old @panel)
@@ -136,10 +137,12 @@ fn Session.carry_out(edit self, command: Command) -> Ending? {
   claim Session.take_step.calls.size <= 1
   claim before Session.take_step(_, step) { (old self).is_step_for(command, step) }
 
+  // A jumper whose label may hide something else is neither saved nor answered for.
   claim if (old self).has_misleading_label(command) {
     fails and Session.take_step never called and say never called
   }
 
+  // `at` makes the panel that it names the current one, and no other command changes that.
   claim if command is :at(name) { fails or @is_at(name) } else { identical(@panel, old @panel) }
 
   match command {
