@@ -268,3 +268,16 @@ test "a label is refused just if it may hide a jumper, an at or a panel, and isn
     expect (read_file("walk/steps.txt") is none) == answer.starts_with("Refused")
   })
 }
+
+test "two pastes that run together are accepted if the first one's port can't be read"
+    with scenarios {
+  with_tool(() => {
+    write_cage()
+    typed = ["XC-1 PP-A:9 ?XC-2 PP-B:2 ?", "XC-1 :1 ?XC-2 PP-A:2 ?"]
+    expect answers(typed, exit_code: 3, orders: 4) == """
+      #1 untraced: XC-1 PP-A:9 ?XC-2 PP-B:2 ? (order WO-102 has the ends PP-A:2 PP-B:2)
+      #2 untraced: XC-1 :1 ?XC-2 PP-A:2 ?
+      The walk is paused. Run the same command to go on, and type done to end it.
+      """
+  })
+}
