@@ -103,6 +103,8 @@ test "in any room, a short name and Tab reach just the current panel's ports" (
       is_own = listing is some(row) and key_of(row.panel) == key_of(tiny_text(panel_name))
       if is_own {
         expect room.typed_port(short, current) == listing?.port
+      } else if current is none {  // Each of the panel's rows was left out as a repeat.
+        expect room.typed_port(short, current) fails BadEnds.no_panel(_)
       } else {
         expect room.typed_port(short, current) fails BadEnds.unknown_port(_)
       }
@@ -110,6 +112,12 @@ test "in any room, a short name and Tab reach just the current panel's ports" (
       expect offered.any(each => key_of(each) == key_of(short)) == is_own
     }
   }
+}
+
+test "a short port needs a current panel, even if it spells the end of a full name" {
+  room = Room.read("panel,port\n::,:A:\n")
+  expect room.typed_port("::A:", none) fails BadEnds.no_panel("::A:")
+  expect room.typed_port("::A:", room.panel("::")) == "::::A:"
 }
 
 test "ports that differ only by a dash are repeats" {
