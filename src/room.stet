@@ -96,7 +96,8 @@ pub fn Room.find_panel(self, typed: Str) -> read Panel {
 pub fn Room.has_panel_at_end_of(self, text: Str) -> Bool {
   typed = key_of(one_word(text))
   bare = without_tab_colon(typed)
-  @panels.any((key, _) => typed.ends_with(key) or bare.ends_with(key))
+  @panels.any((key, _) => typed.ends_with(key))
+    or (bare != typed and @panels.any((key, _) => bare.ends_with(key)))
 }
 
 // Returns the ports whose names begin like this. If there's a choice, a panel that isn't typed in
